@@ -1,0 +1,30 @@
+// Plane geometry, for finding room and for drawing.
+import ./piece { Point }
+
+pub data Vec { x: F64, y: F64 }
+
+pub fn vec(x: F64, y: F64) -> Vec { Vec { x, y } }
+pub fn Vec.of(point: Point) -> Vec { vec(F64(point.x), F64(point.y)) }
+
+pub fn Vec.plus(self, other: Vec) -> Vec { vec(@x + other.x, @y + other.y) }
+pub fn Vec.minus(self, other: Vec) -> Vec { vec(@x - other.x, @y - other.y) }
+pub fn Vec.times(self, factor: F64) -> Vec { vec(@x * factor, @y * factor) }
+pub fn Vec.dot(self, other: Vec) -> F64 { @x * other.x + @y * other.y }
+pub fn Vec.length(self) -> F64 { @dot(self).sqrt() }
+pub fn Vec.toward(self, other: Vec, part: F64) -> Vec { @plus(other.minus(self).times(part)) }
+
+// Turns it from the x axis toward the y axis.
+pub fn Vec.turned(self, degrees: F64) -> Vec {
+  (sin, cos) = (degrees.to_radians().sin(), degrees.to_radians().cos())
+  vec(@x * cos - @y * sin, @x * sin + @y * cos)
+}
+
+pub fn Vec.distance_to_segment(self, start: Vec, end: Vec) -> F64 {
+  span = end.minus(start)
+  if span.dot(span) == 0.0 { return @minus(start).length() }
+  part = (@minus(start).dot(span) / span.dot(span)).clamp(0.0, 1.0)
+  @minus(start.toward(end, part)).length()
+}
+
+expect vec(5.0, 3.0).distance_to_segment(vec(0.0, 0.0), vec(9.0, 0.0)) == 3.0
+expect vec(-4.0, 3.0).distance_to_segment(vec(0.0, 0.0), vec(9.0, 0.0)) == 5.0
