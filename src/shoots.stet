@@ -13,7 +13,8 @@ const wheel_spacing = 330
 // Where shoots may grow: on a standing piece, or from the stump that a lost one left on it.
 pub data Site { host: Size, stump: Size? = none }
 
-// Returns one shoot of each kind, on alternate sides, or none if one of them has no room.
+// Returns one shoot of each kind, or none if one of them has no room. They go on alternate sides,
+// except that buttresses sometimes double up, as real ones do.
 pub fn design(building: Cathedral, site: Site, kinds: [Kind], edit rng: Rng) -> List<Shoot>? {
   host = building.pieces[site.host]
   outward: Side = if host.tip.x < 0 { :west } else { :east }
@@ -25,11 +26,12 @@ pub fn design(building: Cathedral, site: Site, kinds: [Kind], edit rng: Rng) -> 
     stump = site.stump.map(number => building.pieces[number])
     shoot = shape(building, host, stump, kind, side, edit rng)
     piece = host.bear(site.host, shoot)
-    if not is_clear_of_road(piece) or room_among(siblings, piece) < -120.0 { return none }
+    if not is_clear_of_road(piece) or room_among(siblings, piece) < -60.0 { return none }
+    if piece.is_rolling() and not has_wheel_space(siblings, piece.tip.x) { return none }
 
     shoots.push(shoot)
     siblings.push(piece)
-    side = side.opposite()
+    if kind != :buttress or rng.chance(0.75) { side = side.opposite() }
   }
 
   shoots
@@ -46,7 +48,8 @@ fn shape(
   along = stump?.along else joint(host, kind, side, edit rng)
   root = host.point_at(along)
   scale = (host.scale * rng.between(86, 104) / 100).clamp(smallest_scale, 100)
-  length = kind.length * scale * rng.between(88, 115) / 10_000
+  stretch = if kind == :buttress { rng.between(75, 145) } else { rng.between(88, 115) }
+  length = kind.length * scale * stretch / 10_000
   is_from_flank = stump is not none or (along < 90 and host.kind != :nave)
   heading = vec(0.0, F64(length)).turned(-F64(bearing(kind, root, side, is_from_flank, edit rng)))
   reach = Point { x: centimetres(heading.x), y: centimetres(heading.y) }
@@ -84,15 +87,18 @@ fn bearing(kind: Kind, root: Point, side: Side, is_from_flank: Bool, edit rng: R
 fn leg_from(building: Cathedral, tip: Point, scale: Int, edit rng: Rng) -> Size {
   balance = building.balance()
   is_outermost = tip.x < balance.west_wheel or tip.x > balance.east_wheel
-  has_space = tip.x.abs() > 1500
-    and building.pieces.all(p => not p.is_rolling() or (p.tip.x - tip.x).abs() >= wheel_spacing)
+  has_space = tip.x.abs() > 1500 and has_wheel_space(building.pieces, tip.x)
   can_reach = tip.y <= if is_outermost or rng.chance(0.4) { longest_leg } else { longest_leg / 2 }
   if has_space and can_reach and tip.y > 0 { tip.y } else { short_leg * scale / 100 }
 }
 
+fn has_wheel_space(pieces: [Piece], x: Int) -> Bool {
+  pieces.all(piece => not piece.is_rolling() or (piece.tip.x - x).abs() >= wheel_spacing)
+}
+
 // Only a wheel touches the road. All else stays high enough to clear the traffic.
 fn is_clear_of_road(piece: Piece) -> Bool {
-  if piece.is_rolling() { piece.tip.y >= 450 } else { piece.tip.y - piece.leg >= 750 }
+  if piece.is_rolling() { piece.tip.y >= 400 } else { piece.tip.y - piece.leg >= 750 }
 }
 
 // The gap between the outer part of `piece` and the nearest of the others, which is negative if
