@@ -1,0 +1,113 @@
+// A pen and a box of watercolours, which turn shapes into SVG.
+import markup
+import random { Rng }
+import ./vec { Vec, vec }
+
+pub table Colour | code: Str {
+  bare           | "none"
+  ink            | "#23283f"
+  red_ink        | "#b5302a"
+  pencil         | "#8a8b90"
+  paper          | "#f7f1de"
+  stone          | "#f1e4c3"
+  old_stone      | "#e6d2a6"
+  shadow         | "#c4ae86"
+  slate          | "#8497ab"
+  copper         | "#86b5a0"
+  tile           | "#cb7b5b"
+  beast          | "#a3a595"
+  dark           | "#3c3f58"
+  gold           | "#e9b949"
+  ruby           | "#c8484d"
+  sapphire       | "#5b87c2"
+  purple         | "#8a4391"
+  skin           | "#f3c9a5"
+  timber         | "#ad8352"
+}
+
+// A small sketch leaves out what's fine.
+pub data Shape {
+  points: List<Vec>,
+  is_closed: Bool,
+  fill: Colour = :bare,
+  stroke: Colour = :ink,
+  width: F64 = 1.0,  // compared with the pen's
+  is_fine: Bool = false,
+}
+
+pub fn solid(fill: Colour, take points: List<Vec>) -> Shape {
+  Shape { points, is_closed: true, fill }
+}
+
+pub fn line(take points: List<Vec>) -> Shape { Shape { points, is_closed: false } }
+
+// Colour with no outline.
+pub fn wash(fill: Colour, take points: List<Vec>) -> Shape {
+  Shape { points, is_closed: true, fill, stroke: :bare, is_fine: true }
+}
+
+pub fn Shape.fine(take self) -> Shape { Shape { ..self, is_fine: true, width: 0.55 } }
+
+pub fn Shape.inked(take self, stroke: Colour, width: F64) -> Shape {
+  Shape { ..self, stroke, width }
+}
+
+pub fn circle(centre: Vec, radius: F64, corners: Size = 12) -> List<Vec> {
+  List.filled_by(corners, i => centre.plus(vec(radius, 0.0).turned(360.0 * F64(i) / F64(corners))))
+}
+
+pub fn box(left: F64, bottom: F64, right: F64, top: F64) -> List<Vec> {
+  [vec(left, bottom), vec(right, bottom), vec(right, top), vec(left, top)]
+}
+
+// Nine points on a curve that's pulled toward `control`.
+pub fn curve(start: Vec, control: Vec, end: Vec) -> List<Vec> {
+  List.filled_by(9, i => {
+    part = F64(i) / 8.0
+    start.toward(control, part).toward(control.toward(end, part), part)
+  })
+}
+
+// Puts the street, where y is up, on the page, where it's down.
+pub data View { origin: Vec, scale: F64, pen_width: F64, shows_fine: Bool }
+
+pub fn View.place(self, point: Vec) -> Vec { @origin.plus(vec(point.x, -point.y).times(@scale)) }
+
+pub type Sheet { marks: List<Html>, pub rng: Rng }
+
+pub fn Sheet.new(take rng: Rng) -> Sheet { Sheet { marks: [], rng } }
+pub fn Sheet.add(edit self, take mark: Html) { @marks.push(mark) }
+pub fn Sheet.html(self) -> Html { "{@marks}" }
+
+// Returns a number between `-amount` and `amount`.
+pub fn Sheet.shake(edit self, amount: F64) -> F64 { (2.0 * @rng.float() - 1.0) * amount }
+
+pub fn coordinates(point: Vec) -> Text { "{point.x.round_to(1)} {point.y.round_to(1)}" }
+
+// Draws a shape whose points are already on the page. A hand can't keep a long line straight.
+pub fn Sheet.stroke(edit self, shape: Shape, pen_width: F64 = 1.0) {
+  var path = "M{coordinates(shape.points[0])}"
+  for index in 1..shape.points.size + if shape.is_closed { 1 } else { 0 } {
+    (from, to) = (shape.points[index - 1], shape.points[index % shape.points.size])
+    length = to.minus(from).length()
+    if length > 14.0 {
+      bow = min(length * 0.02, 2.2)
+      middle = from.toward(to, 0.5).plus(vec(@shake(bow), @shake(bow)))
+      path.add("Q{coordinates(middle)} {coordinates(to)}")
+    } else {
+      path.add("L{coordinates(to)}")
+    }
+  }
+
+  width = (pen_width * shape.width * (1.0 + @shake(0.15))).to_fixed(2)
+  @add(
+    "<path d='{path}' fill='{shape.fill.code}' stroke='{shape.stroke.code}' stroke-width='{width}'/>\n"
+  )
+}
+
+pub fn Sheet.draw(edit self, view: View, shapes: [Shape]) {
+  for shape in shapes {
+    if shape.is_fine and not view.shows_fine { continue }
+    @stroke(Shape { ..shape, points: shape.points.map(point => view.place(point)) }, view.pen_width)
+  }
+}
