@@ -3,26 +3,25 @@ import markup
 import random { Rng }
 import ./vec { Vec, vec }
 
-pub table Colour | code: Str {
-  bare           | "none"
-  ink            | "#23283f"
-  red_ink        | "#b5302a"
-  pencil         | "#8a8b90"
-  paper          | "#f7f1de"
-  stone          | "#f1e4c3"
-  old_stone      | "#e6d2a6"
-  shadow         | "#c4ae86"
-  slate          | "#8497ab"
-  copper         | "#86b5a0"
-  tile           | "#cb7b5b"
-  beast          | "#a3a595"
-  dark           | "#3c3f58"
-  gold           | "#e9b949"
-  ruby           | "#c8484d"
-  sapphire       | "#5b87c2"
-  purple         | "#8a4391"
-  skin           | "#f3c9a5"
-  timber         | "#ad8352"
+pub table Colour | code: Str | shaded_code: Str {
+  bare           | "none"    | "none"
+  ink            | "#23283f" | "#23283f"
+  red_ink        | "#b5302a" | "#b5302a"
+  pencil         | "#8a8b90" | "#8a8b90"
+  paper          | "#f9f4e4" | "#ddd5bd"
+  stone          | "#f3e7c8" | "#d3bf96"
+  old_stone      | "#e6d0a2" | "#c2a877"
+  slate          | "#93a5b8" | "#6a7d95"
+  copper         | "#93c0aa" | "#649a84"
+  tile           | "#cb7b5b" | "#a85c40"
+  beast          | "#aeb19e" | "#858a7a"
+  dark           | "#3c3f58" | "#2b2d42"
+  gold           | "#edc254" | "#c8962f"
+  ruby           | "#c8484d" | "#9e3338"
+  sapphire       | "#5b87c2" | "#43689d"
+  purple         | "#9a4aa2" | "#73327a"
+  skin           | "#f3c9a5" | "#dba881"
+  timber         | "#ad8352" | "#876339"
 }
 
 // A small sketch leaves out what's fine.
@@ -30,6 +29,7 @@ pub data Shape {
   points: List<Vec>,
   is_closed: Bool,
   fill: Colour = :bare,
+  is_shaded: Bool = false,
   stroke: Colour = :ink,
   width: F64 = 1.0,  // compared with the pen's
   is_fine: Bool = false,
@@ -43,9 +43,10 @@ pub fn line(take points: List<Vec>) -> Shape { Shape { points, is_closed: false 
 
 // Colour with no outline.
 pub fn wash(fill: Colour, take points: List<Vec>) -> Shape {
-  Shape { points, is_closed: true, fill, stroke: :bare, is_fine: true }
+  Shape { points, is_closed: true, fill, stroke: :bare }
 }
 
+pub fn Shape.shaded(take self) -> Shape { Shape { ..self, is_shaded: true } }
 pub fn Shape.fine(take self) -> Shape { Shape { ..self, is_fine: true, width: 0.55 } }
 
 pub fn Shape.inked(take self, stroke: Colour, width: F64) -> Shape {
@@ -99,10 +100,9 @@ pub fn Sheet.stroke(edit self, shape: Shape, pen_width: F64 = 1.0) {
     }
   }
 
+  fill = if shape.is_shaded { shape.fill.shaded_code } else { shape.fill.code }
   width = (pen_width * shape.width * (1.0 + @shake(0.15))).to_fixed(2)
-  @add(
-    "<path d='{path}' fill='{shape.fill.code}' stroke='{shape.stroke.code}' stroke-width='{width}'/>\n"
-  )
+  @add("<path d='{path}' fill='{fill}' stroke='{shape.stroke.code}' stroke-width='{width}'/>\n")
 }
 
 pub fn Sheet.draw(edit self, view: View, shapes: [Shape]) {

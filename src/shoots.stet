@@ -6,7 +6,7 @@ import ./piece { Kind, Percent, Piece, Point, Shoot, Side }
 import ./vec { Vec, vec }
 
 const smallest_scale = 52
-const short_leg = 420  // on a buttress that can't reach the road
+const short_leg = 520  // on a buttress that can't reach the road
 const longest_leg = 4200
 const wheel_spacing = 330
 

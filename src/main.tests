@@ -1,0 +1,36 @@
+// These tests run the real main on a simulated machine.
+import server/scenarios { CommandResult, read_file, run_command }
+
+fn with_tool(scene: fn()) {
+  files = [("few", "nave -> bell\n"), ("bad", "\nspire -> minaret\n")]
+  scenarios.run(main, autostart: false, files: files.map(x => (x.0, x.1.bytes)), scene)
+}
+
+test "it prints a picture, or saves the same one" with scenarios {
+  with_tool(() => {
+    printed = run_command("7 --rules few")
+    expect printed.exit_code == 0 and printed.stdout.starts_with("<svg")
+    expect run_command("7 --rules few --out page.svg") == CommandResult {}
+    expect read_file("page.svg") == printed.stdout
+    expect run_command("-7 --rules few").stdout != printed.stdout
+  })
+}
+
+test "it hands over the standard rules to edit" with scenarios {
+  with_tool(() => {
+    expect run_command("--print-rules") == CommandResult { stdout: rules.standard_text }
+  })
+}
+
+test "bad input and lost output each have their message and exit code" with scenarios {
+  with_tool(() => {
+    bad = run_command("--rules bad --out page.svg")
+    expect bad.exit_code == 2 and bad.stderr.starts_with("buttress: bad: line 2: `minaret` isn't")
+    expect read_file("page.svg") is none
+    expect run_command("--rules missing").exit_code == 2
+    expect run_command("bishop").exit_code == 2
+    expect run_command("--rules few --out few")
+      == CommandResult { exit_code: 2, stderr: "buttress: --out would overwrite the rules\n" }
+    expect run_command("--rules few --out no/folder.svg").exit_code == 1
+  })
+}
