@@ -143,3 +143,40 @@ pub fn Cathedral.with_shoots(self, host: Size, shoots: [Shoot]) -> Cathedral? {
   pieces = @pieces + shoots.map(shoot => @pieces[host].bear(host, shoot))
   if can_stand(pieces) { Cathedral { pieces } } else { none }
 }
+
+pub type Overhead = bridge | wires
+pub data Obstacle { overhead: Overhead, clearance: Int }
+
+// A bridge stops everything. Wires ride up over what's blunt, and catch on what's pointed.
+pub fn Obstacle.strikes(self, piece: Piece) -> Bool {
+  is_pointed = piece.kind is :spire | :pinnacle | :rose | :gargoyle
+  piece.top() > @clearance and (@overhead == :bridge or is_pointed)
+}
+
+// Returns the building without what the obstacle strikes, or anything that those pieces carried.
+// Returns none if it would then fall over.
+pub fn Cathedral.pruned(self, obstacle: Obstacle) -> Cathedral? {
+  claim if result is some(after) {
+    after.pieces.size == @pieces.size
+      and every number in 1..@pieces.size { is_pruned(@pieces, after.pieces, number, obstacle) }
+  }
+
+  var pieces = @pieces
+  for number in 1..@pieces.size {
+    invariant pieces.size == @pieces.size and pieces[0] == @pieces[0]
+    invariant every done in 1..number { is_pruned(@pieces, pieces, done, obstacle) }
+    invariant every left in number..pieces.size { pieces[left] == @pieces[left] }
+
+    piece = @pieces[number]
+    if obstacle.strikes(piece) or pieces[piece.host].is_lost { pieces[number].is_lost = true }
+  }
+
+  if can_stand(pieces) { Cathedral { pieces } } else { none }
+}
+
+// Nothing moves, and a piece is lost exactly if it was already, was struck, or has lost its host.
+spec fn is_pruned(before: [Piece], after: [Piece], number: Int, obstacle: Obstacle) -> Bool {
+  piece = before[number]
+  is_lost = piece.is_lost or obstacle.strikes(piece) or after[piece.host].is_lost
+  after[number] == Piece { ..piece, is_lost }
+}

@@ -1,4 +1,4 @@
-import ./piece { Point, Shoot }
+import ./piece { Kind, Point, Shoot }
 
 fn outrigger(reach: Int, leg: Size) -> Shoot {
   Shoot { kind: :buttress, along: 0, reach: Point { x: -reach, y: -300 }, scale: 100, leg }
@@ -27,4 +27,28 @@ test "weight exactly on the last wheel doesn't count as over the wheels" {
   balance = Cathedral.new().balance()
   expect not Balance { ..balance, moment: 950 * balance.weight }.stands()
   expect Balance { ..balance, moment: 950 * balance.weight - 1 }.stands()
+}
+
+fn upright(kind: Kind, height: Int) -> Shoot {
+  Shoot { kind, along: 50, reach: Point { x: 0, y: height }, scale: 100 }
+}
+
+test "a bridge takes what's above it, and all that it carried, but wires take only what's pointed" {
+  tall = Cathedral.new().with_shoots(0, [upright(:spire, 2000), upright(:tower, 2000)])
+  hung = tall?.with_shoots(2, [outrigger(500, 100)]) else panic("it fell")
+  for (overhead, clearance, lost) in [
+    (Overhead.bridge, 3099, [false, false, true, true, true]),
+    (Overhead.wires, 3099, [false, false, true, false, true]),
+    (Overhead.bridge, 3100, [false, false, false, false, false]),
+  ] {
+    after = hung.pruned(Obstacle { overhead, clearance }) else panic("it fell")
+    expect after.pieces.map(piece => piece.is_lost) == lost
+  }
+}
+
+test "a pruning that would take the only prop is refused" {
+  tall = Cathedral.new().with_shoots(0, [upright(:spire, 2000)])
+  propped = tall?.with_shoots(2, [outrigger(20_000, 800)])
+  heavy = propped?.with_shoots(0, [outrigger(20_000, 100)]) else panic("it fell")
+  expect heavy.pruned(Obstacle { overhead: :bridge, clearance: 2500 }) is none
 }

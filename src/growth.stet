@@ -8,6 +8,7 @@ import ./shoots { Site }
 const proposals_per_choice = 24
 const patience = 12  // how many choices in a row may come to nothing
 const least_room = -40.0
+const least_room_to_regrow = -170.0  // Regrowth crowds in, as on a pollarded tree.
 const ample_room = 420.0
 
 // One use of one rule. Its pieces are numbered from `first`, in the rule's order.
@@ -55,7 +56,7 @@ fn propose(building: Cathedral, rules: [Rule], bud: Bud, edit rng: Rng) -> Propo
   first = building.pieces.size
   var room = ample_room
   for piece in grown.pieces[first..] { room = min(room, shoots.room_among(building.pieces, piece)) }
-  if room < least_room { return none }
+  if room < if bud.site.stump is none { least_room } else { least_room_to_regrow } { return none }
 
   Proposal {
     building: grown,
@@ -115,6 +116,38 @@ pub fn answer_lean(
     })
 
     if not has_grown { break }
+  }
+
+  growth
+}
+
+// Regrows a building that has just lost these pieces. First each stump sprouts, by a `cut` rule,
+// and then the new shoots do, until there are `wanted` new pieces or nothing more will fit.
+pub fn answer_pruning(
+  building: Cathedral,
+  rules: [Rule],
+  lost: [Size],
+  wanted: Int,
+  edit rng: Rng,
+) -> Growth {
+  var growth = Growth { building }
+  for stump in lost {
+    piece = building.pieces[stump]
+    if building.pieces[piece.host].is_lost { continue }
+
+    var choices = List<Bud>()
+    for index, rule in rules {
+      if rule.is_for_stump and rule.from == piece.kind {
+        choices.push(Bud { site: Site { host: piece.host, stump }, rule: index })
+      }
+    }
+
+    _ = growth.sprout_one(rules, choices, edit rng, (_, _) => true)
+  }
+
+  while growth.building.pieces.size < building.pieces.size + wanted {
+    choices = buds(growth.building, rules, building.pieces.size)
+    if not growth.sprout_one(rules, choices, edit rng, (_, _) => true) { break }
   }
 
   growth

@@ -1,6 +1,6 @@
 // Tows a cathedral down the street, and records what happened at each hazard.
 import random { Rng }
-import ./cathedral { Cathedral }
+import ./cathedral { Cathedral, Obstacle, Overhead }
 import ./growth { Sprouting }
 import ./rules { Rule }
 import ./street { Bump, Lean }
@@ -10,7 +10,11 @@ const opening_trials = 3
 
 pub data Wobble { bump: Bump, size: Int, lean: Lean }
 
-pub type Event = wobbled(Wobble)
+pub type Event =
+  | wobbled(Wobble)
+  | pruned(Obstacle, lost: List<Size>)
+  | cleared(Obstacle)     // It struck nothing.
+  | went_round(Obstacle)  // The pruning would have toppled the building.
 
 pub data Trial {
   number: Int,  // from 1
@@ -35,10 +39,36 @@ fn wobble(number: Int, before: Cathedral, bump: Bump, rules: [Rule], edit rng: R
   Trial { number, event, before, after: grown.building, sproutings: grown.sproutings }
 }
 
+fn duck(number: Int, before: Cathedral, overhead: Overhead, rules: [Rule], edit rng: Rng) -> Trial {
+  obstacle = street.obstacle_for(overhead, before, edit rng)
+  unchanged = Trial { number, event: :cleared(obstacle), before, after: before, sproutings: [] }
+  cut = before.pruned(obstacle) else return Trial { ..unchanged, event: :went_round(obstacle) }
+  var lost = List<Size>()
+  for index, piece in cut.pieces {
+    if piece.is_lost and not before.pieces[index].is_lost { lost.push(index) }
+  }
+
+  if lost.is_empty() { return unchanged }
+
+  wanted = lost.size + max(lost.size / 2, pieces_wanted(number, before) / 2)
+  grown = growth.answer_pruning(cut, rules, lost, wanted, edit rng)
+  Trial {
+    number,
+    event: :pruned(obstacle, lost),
+    before,
+    after: grown.building,
+    sproutings: grown.sproutings,
+  }
+}
+
 pub fn tow(seed: Int, rules: [Rule]) -> List<Trial> {
   var rng = random.new(seed), building = Cathedral.new(), trials = List<Trial>()
   for index, hazard in street.lay_out(edit rng) {
-    trial = wobble(index + 1, building, hazard, rules, edit rng)
+    trial = match hazard {
+      :underfoot(bump) => wobble(index + 1, building, bump, rules, edit rng)
+      :overhead(overhead) => duck(index + 1, building, overhead, rules, edit rng)
+    }
+
     building = trial.after
     trials.push(trial)
   }

@@ -26,9 +26,13 @@ fn list_of(pieces: [Piece]) -> F64 {
   centre_of(pieces) - wheels.sum() / F64(wheels.size)
 }
 
+fn is_standing(pieces: [Piece]) -> Bool {
+  (wheels, centre) = (wheels_of(pieces), centre_of(pieces))
+  wheels.any(x => x < centre) and wheels.any(x => x > centre)
+}
+
 fn audit_building(pieces: [Piece]) {
-  wheels = wheels_of(pieces)
-  expect wheels.any(x => x < centre_of(pieces)) and wheels.any(x => x > centre_of(pieces))
+  expect is_standing(pieces)
   expect pieces[..2] == Cathedral.new().pieces
   for piece in pieces[1..] {
     host = pieces[piece.host]
@@ -38,7 +42,7 @@ fn audit_building(pieces: [Piece]) {
 }
 
 // Every new piece belongs to one sprouting, which follows its rule and answers the trial's event.
-fn audit_trial(trial: Trial, rules: [Rule]) {
+fn audit_sproutings(trial: Trial, rules: [Rule]) {
   pieces = trial.after.pieces
   var next = trial.before.pieces.size
   for sprouting in trial.sproutings {
@@ -48,18 +52,60 @@ fn audit_trial(trial: Trial, rules: [Rule]) {
     shoots = pieces[sprouting.first..next]
     expect shoots.map(piece => piece.kind) == rule.shoots
     expect shoots.all(piece => piece.host == sprouting.site.host)
-    expect not rule.is_for_stump and pieces[sprouting.site.host].kind == rule.from
+    expect rule.is_for_stump == (sprouting.site.stump is not none)
+    expect pieces[sprouting.site.stump else sprouting.site.host].kind == rule.from
 
-    :wobbled(wobble) = trial.event
-    push = list_of(pieces[..next]) - list_of(pieces[..sprouting.first])
-    expect if wobble.lean.side == :west { push > 0.0 } else { push < 0.0 }
+    match trial.event {
+      :wobbled(wobble) => {
+        push = list_of(pieces[..next]) - list_of(pieces[..sprouting.first])
+        expect not rule.is_for_stump
+        expect if wobble.lean.side == :west { push > 0.0 } else { push < 0.0 }
+      }
+      :pruned(_, lost) => if sprouting.site.stump is some(stump) {
+        expect lost.has(stump) and shoots.all(piece => piece.root == pieces[stump].root)
+      } else {
+        expect sprouting.site.host >= trial.before.pieces.size
+      }
+      :cleared(_) | :went_round(_) => panic("it sprouted for no reason")
+    }
   }
 
   expect next == pieces.size
-  :wobbled(wobble) = trial.event
-  expect wobble.lean.tenths > 0
-  expect (wobble.lean.side == :west) == (list_of(trial.before.pieces) < 0.0)
-  expect pieces[..trial.before.pieces.size] == trial.before.pieces
+}
+
+fn is_in_way(piece: Piece, obstacle: Obstacle) -> Bool {
+  snags = obstacle.overhead == :bridge or [Kind.spire, :pinnacle, :rose, :gargoyle].has(piece.kind)
+  not piece.is_lost and snags and max(piece.root.y, piece.tip.y) > obstacle.clearance
+}
+
+// The event that's recorded is the one that happened.
+fn audit_event(trial: Trial) {
+  before = trial.before.pieces
+  var expected = before
+  match trial.event {
+    :wobbled(wobble) => {
+      expect wobble.lean.tenths > 0 and (wobble.lean.side == :west) == (list_of(before) < 0.0)
+    }
+    :pruned(obstacle, lost) => {
+      expect lost.size > 0
+      for number, piece in before {
+        falls = is_in_way(piece, obstacle) or (not piece.is_lost and lost.has(piece.host))
+        expect lost.count(each_lost => each_lost == number) == if falls { 1 } else { 0 }
+        if falls { expected[number].is_lost = true }
+      }
+    }
+    :cleared(obstacle) => expect not before.any(piece => is_in_way(piece, obstacle))
+    :went_round(obstacle) => {
+      var rest = before
+      for number, piece in before {
+        if is_in_way(piece, obstacle) or rest[piece.host].is_lost { rest[number].is_lost = true }
+      }
+
+      expect not is_standing(rest)
+    }
+  }
+
+  expect trial.after.pieces[..before.size] == expected
 }
 
 fn audit(trials: [Trial], rules: [Rule]) {
@@ -68,7 +114,8 @@ fn audit(trials: [Trial], rules: [Rule]) {
     expect trial.number == index + 1
     expect trial.before == if index == 0 { Cathedral.new() } else { trials[index - 1].after }
     audit_building(trial.after.pieces)
-    audit_trial(trial, rules)
+    audit_event(trial)
+    audit_sproutings(trial, rules)
   }
 }
 
@@ -85,6 +132,10 @@ test "the standard rules tell the story, and grow a thicket" {
   expect added(trials[1]) == [:spire]
   expect added(trials[2]) == [:buttress, :buttress]
   expect trials[13].after.standing().size > 150
+
+  prunings = trials.filter(trial => trial.event is :pruned(_, _))
+  expect prunings.size == 3
+  expect prunings.all(trial => trial.after.standing().size > trial.before.standing().size)
 }
 
 test "with no rules, nothing sprouts" {
@@ -97,4 +148,29 @@ test "the seed decides the journey" {
   rules = rulebook.standard()
   expect tow(5, rules) == tow(5, rules)
   expect tow(5, rules) != tow(6, rules)
+}
+
+// With only four kinds, rules often feed one another.
+table Part | kind: Kind {
+  buttress | :buttress
+  spire    | :spire
+  arch     | :arch
+  gargoyle | :gargoyle
+}
+
+type Parts = List<Part> where 1 <= it.size <= 3
+type Edits = List<(Bool, Part, Parts)> where it.size <= 5
+
+test "edited rules pass the audit too" (seed: Int, first: Kind, edits: Edits) {
+  set_time_limit(120s)
+  var rules: List<Rule> = [Rule { is_for_stump: false, from: :nave, shoots: [:buttress, :spire] }]
+  if first != :nave {
+    rules.push(Rule { is_for_stump: false, from: :tower, shoots: [first] })
+  }
+
+  for (is_for_stump, from, parts) in edits {
+    rules.push(Rule { is_for_stump, from: from.kind, shoots: parts.map(part => part.kind) })
+  }
+
+  audit(tow(seed, rules), rules)
 }

@@ -20,4 +20,7 @@ gargoyle -> gargoyle
 cut spire -> pinnacle spire pinnacle
 cut tower -> arch spire arch
 cut arch -> arch arch
-cut pinnacle -> pinnacle rose
+cut pinnacle -> pinnacle arch
+cut chapel -> tower pinnacle
+cut buttress -> arch arch
+cut gargoyle -> gargoyle gargoyle

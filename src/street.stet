@@ -1,6 +1,6 @@
 // The street, and what its hazards do to a cathedral.
 import random { Rng }
-import ./cathedral { Balance }
+import ./cathedral { Balance, Cathedral, Obstacle, Overhead }
 import ./piece { Side }
 
 // Each has a depth or a height, in centimetres, from `least` to `most`.
@@ -15,15 +15,29 @@ pub table Bump | noun: Str        | least: Int | most: Int {
 
 pub const trial_count = 14
 
-// Returns the street's hazards in order. It always starts with a pothole.
-pub fn lay_out(edit rng: Rng) -> List<Bump> {
-  var hazards: List<Bump> = [:pothole]
+pub type Hazard = underfoot(Bump) | overhead(Overhead)
+
+// Returns the street's hazards in order. It starts with a pothole, and has three things overhead,
+// once there's been time to grow into them.
+pub fn lay_out(edit rng: Rng) -> List<Hazard> {
+  var hazards: List<Hazard> = [:underfoot(:pothole)]
   while hazards.size < trial_count {
-    bump = rng.choice(Bump.all) else panic("there are bumps")
-    if not hazards.last_items(2).has(bump) { hazards.push(bump) }
+    hazard = Hazard.underfoot(rng.choice(Bump.all) else panic("there are bumps"))
+    if not hazards.last_items(3).has(hazard) { hazards.push(hazard) }
   }
 
+  var overheads: List<Overhead> = [:bridge, :wires, if rng.chance(0.6) { :bridge } else { :wires }]
+  rng.shuffle(edit overheads)
+  for index, overhead in overheads { hazards[5 + 3 * index + rng.below(2)] = :overhead(overhead) }
   hazards
+}
+
+// The street is out to get the engineer: whatever the height, the next obstacle is a little lower.
+// But it always clears the cathedral that left the yard.
+pub fn obstacle_for(overhead: Overhead, building: Cathedral, edit rng: Rng) -> Obstacle {
+  percent = if overhead == :bridge { rng.between(76, 86) } else { rng.between(66, 76) }
+  clearance = max(building.height() * percent / 100, Cathedral.new().height() + 100)
+  Obstacle { overhead, clearance: clearance / 10 * 10 }
 }
 
 pub data Lean { side: Side, tenths: Int }  // of a degree
