@@ -1,15 +1,16 @@
 // Decides what sprouts: the rules and the seed propose, and the physics accepts or refuses.
 import random { Rng }
 import ./cathedral { Cathedral }
-import ./piece { Side }
+import ./piece { Piece, Side }
 import ./rules { Rule }
 import ./shoots { Site }
+import ./vec { vec }
 
-const proposals_per_choice = 24
-const patience = 12  // how many choices in a row may come to nothing
-const least_room = -40.0
+const proposals_per_choice = 60
+const patience = 6  // how many choices in a row may come to nothing
+const least_room = -30.0
 const least_room_to_regrow = -170.0  // Regrowth crowds in, as on a pollarded tree.
-const ample_room = 420.0
+const ample_room = 350.0
 
 // One use of one rule. Its pieces are numbered from `first`, in the rule's order.
 pub data Sprouting { rule: Size, site: Site, first: Size }
@@ -20,7 +21,7 @@ pub data Growth { building: Cathedral, sproutings: List<Sprouting> = [] }
 data Proposal { building: Cathedral, sprouting: Sprouting, score: F64 }
 
 // A place and a rule that applies there.
-data Bud { site: Site, rule: Size }
+data Bud { site: Site, rule: Size, least_room: F64 = least_room }
 
 // Returns true if going from `before` to `after` works against a lean toward `low_side`, by a
 // wheel on that side or by weight on the other.
@@ -50,18 +51,31 @@ fn buds(building: Cathedral, rules: [Rule], from: Size) -> List<Bud> {
   found
 }
 
+// The engineer would rather fill out a dome than build a long limb, and loves another wheel.
+// Gargoyles fit anywhere, so they'd swarm if a third in a row weren't thought excessive.
+fn appeal(pieces: [Piece], first: Size) -> F64 {
+  total = pieces[first..].sum(piece => {
+    from_heart = vec(F64(piece.tip.x) / 1.55, F64(piece.tip.y - 2200)).length()
+    wheel = if piece.is_rolling() { 500.0 } else { 0.0 }
+    excess = if pieces[pieces[piece.host].host].kind == :gargoyle { 1800.0 } else { 0.0 }
+    wheel - excess - from_heart * from_heart / 34_000.0
+  })
+
+  total / F64(pieces.size - first)
+}
+
 fn propose(building: Cathedral, rules: [Rule], bud: Bud, edit rng: Rng) -> Proposal? {
   designed = try shoots.design(building, bud.site, rules[bud.rule].shoots, edit rng)
   grown = try building.with_shoots(bud.site.host, designed)
   first = building.pieces.size
   var room = ample_room
   for piece in grown.pieces[first..] { room = min(room, shoots.room_among(building.pieces, piece)) }
-  if room < if bud.site.stump is none { least_room } else { least_room_to_regrow } { return none }
+  if room < bud.least_room { return none }
 
   Proposal {
     building: grown,
     sprouting: Sprouting { rule: bud.rule, site: bud.site, first },
-    score: room + 500.0 * rng.float(),
+    score: room + 600.0 * rng.float() + appeal(grown.pieces, first),
   }
 }
 
@@ -102,7 +116,7 @@ pub fn answer_lean(
   favourite: Size?,
   edit rng: Rng,
 ) -> Growth {
-  zeal = rng.between(7, 13)
+  zeal = rng.between(10, 17)
   var growth = Growth { building }
   if favourite is some(rule) {
     choices = buds(building, rules, 0).filter(bud => bud.rule == rule)
@@ -121,8 +135,22 @@ pub fn answer_lean(
   growth
 }
 
-// Regrows a building that has just lost these pieces. First each stump sprouts, by a `cut` rule,
-// and then the new shoots do, until there are `wanted` new pieces or nothing more will fit.
+// Every `cut` rule that applies to this lost piece. It left no stump if its host went too.
+fn stump_buds(building: Cathedral, rules: [Rule], stump: Size) -> List<Bud> {
+  piece = building.pieces[stump]
+  var found = List<Bud>()
+  for index, rule in rules {
+    if rule.is_for_stump and rule.from == piece.kind and not building.pieces[piece.host].is_lost {
+      site = Site { host: piece.host, stump }
+      found.push(Bud { site, rule: index, least_room: least_room_to_regrow })
+    }
+  }
+
+  found
+}
+
+// Regrows a building that has just lost these pieces. First each stump sprouts, and then the new
+// shoots do, until there are `wanted` new pieces or nothing more will fit.
 pub fn answer_pruning(
   building: Cathedral,
   rules: [Rule],
@@ -132,22 +160,18 @@ pub fn answer_pruning(
 ) -> Growth {
   var growth = Growth { building }
   for stump in lost {
-    piece = building.pieces[stump]
-    if building.pieces[piece.host].is_lost { continue }
-
-    var choices = List<Bud>()
-    for index, rule in rules {
-      if rule.is_for_stump and rule.from == piece.kind {
-        choices.push(Bud { site: Site { host: piece.host, stump }, rule: index })
-      }
-    }
-
-    _ = growth.sprout_one(rules, choices, edit rng, (_, _) => true)
+    _ = growth.sprout_one(rules, stump_buds(building, rules, stump), edit rng, (_, _) => true)
   }
 
   while growth.building.pieces.size < building.pieces.size + wanted {
     choices = buds(growth.building, rules, building.pieces.size)
-    if not growth.sprout_one(rules, choices, edit rng, (_, _) => true) { break }
+    if growth.sprout_one(rules, choices, edit rng, (_, _) => true) { continue }
+
+    // The stumps sprout again, and the shoots push through whatever is in their way.
+    crowded = (choices + lost.flat_map(stump => stump_buds(building, rules, stump))).map(
+      bud => Bud { ..bud, least_room: -F64.infinity() }
+    )
+    if not growth.sprout_one(rules, crowded, edit rng, (_, _) => true) { break }
   }
 
   growth

@@ -50,7 +50,7 @@ fn duck(number: Int, before: Cathedral, overhead: Overhead, rules: [Rule], edit 
 
   if lost.is_empty() { return unchanged }
 
-  wanted = lost.size + max(lost.size / 2, pieces_wanted(number, before) / 2)
+  wanted = 4 + lost.size * 3 / 2
   grown = growth.answer_pruning(cut, rules, lost, wanted, edit rng)
   Trial {
     number,

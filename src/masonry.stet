@@ -187,10 +187,10 @@ fn gargoyle(frame: Frame) -> List<Shape> {
     (0.52, 0.77),
     (0.44, 0.86),
     (0.42, 1.02),
-    (0.16, 1.04),
-    (-0.02, 0.85),
-    (-0.34, 0.99),
-    (-0.46, 0.93),
+    (-0.08, 1.05),
+    (-0.1, 0.84),
+    (-0.5, 0.99),
+    (-0.62, 0.93),
     (-0.32, 0.72),
     (-0.2, 0.6),
     (-0.4, 0.48),
@@ -207,7 +207,7 @@ fn gargoyle(frame: Frame) -> List<Shape> {
     solid(:beast, frame.path(body)),
     solid(:paper, circle(frame.at(0.24, 0.79), frame.across.length() * 0.15, 6)).fine(),
     line(frame.path([(0.24, 0.79), (0.24, 0.805)])).fine().inked(:ink, 1.2),
-    line(frame.path([(-0.03, 0.88), (-0.04, 1.04), (-0.2, 1.1)])).fine().inked(:ruby, 1.0),
+    line(frame.path([(-0.16, 0.87), (-0.26, 1.02), (-0.45, 1.08)])).fine().inked(:ruby, 1.0),
   ]
 }
 
@@ -229,8 +229,8 @@ fn bell(frame: Frame) -> List<Shape> {
 // Half of a pointed arch, which rises and then leans out to a capital.
 fn arch(piece: Piece) -> List<Shape> {
   frame = frame_of(piece).belly_down()
-  back = curve(frame.at(0.4, -0.02), frame.at(2.5, 0.45), frame.at(0.35, 1.0))
-  belly = curve(frame.at(-0.5, 0.01), frame.at(1.4, 0.47), frame.at(-0.45, 0.98))
+  back = curve(frame.at(0.4, -0.02), frame.at(2.1, 0.45), frame.at(0.35, 1.0))
+  belly = curve(frame.at(-0.5, 0.01), frame.at(1.1, 0.47), frame.at(-0.45, 0.98))
   var found = List<Shape>()
   for index in [1, 3, 5] {
     middle = belly[index + 1].minus(frame.across.times(0.75))

@@ -19,13 +19,13 @@ pub type Percent = Int where 0 <= it <= 100
 // spine from `bears_from` to `bears_to`, which is where there's solid stone.
 pub table Kind | length: Int | girth: Int | tonnes: Int | bears_from: Percent | bears_to: Percent {
   nave         | 2000        | 900        | 400         | 0                   | 100
-  tower        | 1300        | 330        | 90          | 45                  | 100
-  spire        | 1700        | 260        | 110         | 30                  | 52
-  buttress     | 950         | 130        | 35          | 100                 | 100
-  arch         | 1250        | 150        | 30          | 100                 | 100
+  tower        | 1300        | 360        | 90          | 45                  | 100
+  spire        | 1700        | 300        | 110         | 30                  | 52
+  buttress     | 950         | 150        | 35          | 100                 | 100
+  arch         | 1150        | 175        | 30          | 100                 | 100
   chapel       | 800         | 620        | 70          | 90                  | 100
   pinnacle     | 750         | 130        | 10          | 25                  | 40
-  gargoyle     | 520         | 170        | 8           | 75                  | 85
+  gargoyle     | 640         | 190        | 8           | 90                  | 98
   rose         | 750         | 400        | 12          | 25                  | 40
   bell         | 420         | 260        | 9           | 90                  | 100
 }

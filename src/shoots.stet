@@ -5,9 +5,9 @@ import ./cathedral { Cathedral }
 import ./piece { Kind, Percent, Piece, Point, Shoot, Side }
 import ./vec { Vec, vec }
 
-const smallest_scale = 52
+const smallest_scale = 62
 const short_leg = 520  // on a buttress that can't reach the road
-const longest_leg = 4200
+const longest_leg = 4800
 const wheel_spacing = 330
 
 // Where shoots may grow: on a standing piece, or from the stump that a lost one left on it.
@@ -74,8 +74,8 @@ fn bearing(kind: Kind, root: Point, side: Side, is_from_flank: Bool, edit rng: R
   splay = (root.x / 420).clamp(-16, 16)
   match kind {
     :buttress => side.sign() * rng.between(108, 120)
-    :arch => side.sign() * rng.between(30, 62)
-    :gargoyle => side.sign() * rng.between(52, 84)
+    :arch => side.sign() * rng.between(34, 70)
+    :gargoyle => side.sign() * rng.between(48, 86)
     :bell => side.sign() * rng.between(75, 88)
     :nave | :tower | :spire | :chapel | :pinnacle | :rose => {
       splay + if is_from_flank { side.sign() * rng.between(8, 40) } else { rng.between(-6, 6) }
@@ -102,7 +102,8 @@ fn is_clear_of_road(piece: Piece) -> Bool {
 }
 
 // The gap between the outer part of `piece` and the nearest of the others, which is negative if
-// they overlap. Its inner part is bound to be near its host.
+// they overlap. Its inner part is bound to be near its host, and a stout piece may lose its edges
+// behind others, or there'd never be room for a chapel.
 pub fn room_among(others: [Piece], piece: Piece) -> F64 {
   probes = [Vec.of(piece.point_at(60)), Vec.of(piece.tip)]
   var room = F64.infinity()
@@ -110,7 +111,7 @@ pub fn room_among(others: [Piece], piece: Piece) -> F64 {
     if other.is_lost { continue }
     for probe in probes {
       distance = probe.distance_to_segment(Vec.of(other.root), Vec.of(other.tip))
-      room = min(room, distance - F64(other.girth() + piece.girth()) / 2.0)
+      room = min(room, distance - F64(other.girth() + min(piece.girth(), 200)) / 2.0)
     }
   }
 

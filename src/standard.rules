@@ -11,6 +11,7 @@ buttress -> tower
 tower -> arch arch
 tower -> buttress chapel
 arch -> spire
+arch -> buttress chapel
 arch -> tower bell
 arch -> arch rose
 chapel -> pinnacle gargoyle
@@ -24,3 +25,5 @@ cut pinnacle -> pinnacle arch
 cut chapel -> tower pinnacle
 cut buttress -> arch arch
 cut gargoyle -> gargoyle gargoyle
+cut rose -> arch rose
+cut bell -> arch bell

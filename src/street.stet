@@ -26,18 +26,24 @@ pub fn lay_out(edit rng: Rng) -> List<Hazard> {
     if not hazards.last_items(3).has(hazard) { hazards.push(hazard) }
   }
 
-  var overheads: List<Overhead> = [:bridge, :wires, if rng.chance(0.6) { :bridge } else { :wires }]
-  rng.shuffle(edit overheads)
+  // The first is a bridge, since there may be nothing pointed up there yet.
+  var overheads: List<Overhead> = [:bridge, :wires, :bridge]
+  if rng.chance(0.5) { overheads.swap(1, 2) }
   for index, overhead in overheads { hazards[5 + 3 * index + rng.below(2)] = :overhead(overhead) }
   hazards
 }
 
-// The street is out to get the engineer: whatever the height, the next obstacle is a little lower.
-// But it always clears the cathedral that left the yard.
+// The street is out to get the engineer: each obstacle is set just low enough to strike a fair
+// share of the pieces that it can. But it always clears the cathedral that left the yard.
 pub fn obstacle_for(overhead: Overhead, building: Cathedral, edit rng: Rng) -> Obstacle {
-  percent = if overhead == :bridge { rng.between(76, 86) } else { rng.between(66, 76) }
-  clearance = max(building.height() * percent / 100, Cathedral.new().height() + 100)
-  Obstacle { overhead, clearance: clearance / 10 * 10 }
+  lowest = Obstacle { overhead, clearance: Cathedral.new().height() + 50 }
+  percent = if overhead == :bridge { rng.between(10, 17) } else { rng.between(22, 36) }
+  tops =
+    building.standing().filter(piece => lowest.strikes(piece)).map(piece => piece.top()).sorted()
+  if tops.is_empty() { return lowest }
+
+  struck = min(tops.size, 2 + tops.size * percent / 100)
+  Obstacle { overhead, clearance: (tops[tops.size - struck] - 1) / 10 * 10 }
 }
 
 pub data Lean { side: Side, tenths: Int }  // of a degree
