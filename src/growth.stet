@@ -69,7 +69,10 @@ fn propose(building: Cathedral, rules: [Rule], bud: Bud, edit rng: Rng) -> Propo
   grown = try building.with_shoots(bud.site.host, designed)
   first = building.pieces.size
   var room = ample_room
-  for piece in grown.pieces[first..] { room = min(room, shoots.room_among(building.pieces, piece)) }
+  for piece in grown.pieces[first..] {
+    room = min(room, shoots.room_among(building.pieces, piece, piece.host))
+  }
+
   if room < bud.least_room { return none }
 
   Proposal {

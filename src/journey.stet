@@ -2,6 +2,7 @@
 import random { Rng }
 import ./cathedral { Cathedral, Obstacle, Overhead }
 import ./growth { Sprouting }
+import ./piece { Piece }
 import ./rules { Rule }
 import ./street { Bump, Lean }
 
@@ -23,6 +24,8 @@ pub data Trial {
   after: Cathedral,
   sproutings: List<Sprouting>,
 }
+
+pub fn Trial.added(self) -> [Piece] { @after.pieces[@before.pieces.size..] }
 
 // The bigger it gets, the more the engineer thinks it needs.
 fn pieces_wanted(number: Int, building: Cathedral) -> Int {

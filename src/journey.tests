@@ -1,6 +1,6 @@
 // These tests audit the record of a journey. They work out the physics again from the pieces, in
 // floating point, and don't use the building's own sums.
-import ./piece { Kind, Piece }
+import ./piece { Kind }
 import ./rules as rulebook
 
 fn wheels_of(pieces: [Piece]) -> List<F64> {
@@ -136,6 +136,19 @@ test "the standard rules tell the story, and grow a thicket" {
   prunings = trials.filter(trial => trial.event is :pruned(_, _))
   expect prunings.size == 3
   expect prunings.all(trial => trial.after.standing().size > trial.before.standing().size)
+}
+
+test "anything can sprout from the nave" {
+  kind = each(Kind.all[1..])
+  expect tow(1, rulebook.parse("nave -> {kind.name}"))[13].after.pieces.size > 2
+}
+
+// The first grows on the tower, in the open air, and buttresses keep the building swaying.
+test "anything can sprout from anything" {
+  (first, second) = (each(Kind.all[1..]), each(Kind.all[1..]))
+  rules = rulebook.parse("nave -> buttress\ntower -> {first.name}\n{first.name} -> {second.name}")
+  pieces = tow(1, rules)[13].after.pieces
+  expect pieces[2..].any(piece => piece.kind == second and pieces[piece.host].kind == first)
 }
 
 test "with no rules, nothing sprouts" {

@@ -2,6 +2,7 @@ import cli
 import io
 import system
 import ./journey
+import ./notes
 import ./page
 import ./rules
 
@@ -10,6 +11,7 @@ data Options {
   seed: Int = 1,      // any whole number; it chooses the street and the stonework
   rules: cli.File?,   // what sprouts from what, in place of the standard rules
   out: cli.File?,     // save to this file, and don't print
+  notes: Bool,        // give the notes as plain text, in place of the picture
   print_rules: Bool,  // give the standard rules, to edit, in place of the picture
 }
 
@@ -30,7 +32,12 @@ fn read_rules(options: Options) -> List<rules.Rule> {
 
 fn compose(options: Options) -> Text {
   if options.print_rules { return rules.standard_text }
-  page.render(options.seed, journey.tow(options.seed, read_rules(options)))
+  trials = journey.tow(options.seed, read_rules(options))
+  if options.notes {
+    return notes.write(options.seed, trials).map(note => "{note.text()}\n").join("")
+  }
+
+  page.render(options.seed, trials)
 }
 
 fn run(options: Options) {

@@ -16,6 +16,14 @@ test "it prints a picture, or saves the same one" with scenarios {
   })
 }
 
+test "it gives the notes as text" with scenarios {
+  with_tool(() => {
+    lines = run_command("--rules few --notes").stdout.lines().map(line => "{line}")
+    expect lines.size == 15 and lines[0].starts_with("Trial 1. Pothole, ")
+    expect lines[0].contains("Added bell to nave as counterweight.")
+  })
+}
+
 test "it hands over the standard rules to edit" with scenarios {
   with_tool(() => {
     expect run_command("--print-rules") == CommandResult { stdout: rules.standard_text }

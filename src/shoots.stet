@@ -102,16 +102,18 @@ fn is_clear_of_road(piece: Piece) -> Bool {
 }
 
 // The gap between the outer part of `piece` and the nearest of the others, which is negative if
-// they overlap. Its inner part is bound to be near its host, and a stout piece may lose its edges
-// behind others, or there'd never be room for a chapel.
-pub fn room_among(others: [Piece], piece: Piece) -> F64 {
+// they overlap. Its inner part is bound to be near its host, so if that's among the others, as
+// number `host`, it counts as slender. A stout piece may lose its edges behind others, or there'd
+// never be room for a chapel.
+pub fn room_among(others: [Piece], piece: Piece, host: Size? = none) -> F64 {
   probes = [Vec.of(piece.point_at(60)), Vec.of(piece.tip)]
   var room = F64.infinity()
-  for other in others {
+  for number, other in others {
     if other.is_lost { continue }
+    girth = if number == host { min(other.girth(), 200) } else { other.girth() }
     for probe in probes {
       distance = probe.distance_to_segment(Vec.of(other.root), Vec.of(other.tip))
-      room = min(room, distance - F64(other.girth() + min(piece.girth(), 200)) / 2.0)
+      room = min(room, distance - F64(girth + min(piece.girth(), 200)) / 2.0)
     }
   }
 
