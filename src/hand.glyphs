@@ -60,7 +60,7 @@ Z 0e 5e|5e 04|04 54
 7 0d 4d|4d 14
 8 2d 0b 29 46 24 06 29 4b 2d
 9 4b 2d 0b 19 3a 4b|4c 48 24
-. 04 04
+. 14 15 24 14
 , 15 13 02
 : 09 09|04 04
 ? 0c 2e 4c 29 27|24 24

@@ -18,7 +18,7 @@ fn read_point(digits: Str) -> Vec {
 
 fn read_glyphs() -> Map<Char, Glyph> {
   var found = Map<Char, Glyph>()
-  found[' '] = Glyph { strokes: [], advance: 0.27 }
+  found[' '] = Glyph { strokes: [], advance: 0.32 }
   for row in glyph_text.lines() {
     (name, some(rest)) = row.cut(' ') else panic("hand.glyphs has a line with no strokes")
     strokes = rest.split('|').map(stroke => stroke.words().map(digits => read_point(digits)))

@@ -1,7 +1,7 @@
 // A pen and a box of watercolours, which turn shapes into SVG.
 import markup
 import random { Rng }
-import ./vec { Vec, vec }
+import ./vec { Bounds, Vec, vec }
 
 pub table Colour | code: Str | shaded_code: Str {
   bare           | "none"    | "none"
@@ -71,6 +71,18 @@ pub fn curve(start: Vec, control: Vec, end: Vec) -> List<Vec> {
 
 // Puts the street, where y is up, on the page, where it's down.
 pub data View { origin: Vec, scale: F64, pen_width: F64, shows_fine: Bool }
+
+// The largest view that fits the shapes in `area`, with the road along its bottom.
+pub fn View.fitting(shapes: [Shape], area: Bounds, pen_width: F64, shows_fine: Bool) -> View {
+  extent = Bounds.around(shapes.flat_map(shape => shape.points))
+  scale = min(area.size().x / extent.size().x, area.size().y / extent.high.y)
+  View {
+    origin: vec(area.middle().x - extent.middle().x * scale, area.high.y),
+    scale,
+    pen_width,
+    shows_fine,
+  }
+}
 
 pub fn View.place(self, point: Vec) -> Vec { @origin.plus(vec(point.x, -point.y).times(@scale)) }
 

@@ -12,3 +12,10 @@ test "a solid shape comes back to where it began" {
   sheet.stroke(solid(:gold, box(0.0, 0.0, 5.0, 5.0)))
   expect sheet.html().text().contains("M0 0L5 0L5 5L0 5L0 0")
 }
+
+test "a fitted view keeps wide and tall things inside their area" {
+  shape = solid(:stone, each(box(-900.0, 0.0, 100.0, 50.0), box(10.0, 0.0, 20.0, 800.0)))
+  area = Bounds { low: vec(100.0, 100.0), high: vec(600.0, 500.0) }
+  view = View.fitting([shape], area, 1.0, true)
+  expect view.scale == 0.5 and shape.points.all(point => area.has(view.place(point)))
+}

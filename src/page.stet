@@ -1,17 +1,37 @@
 // Lays out the page of the notebook.
 import markup
 import random
-import ./ink { Sheet, View }
+import ./commentary
+import ./handwriting { Hand, write }
+import ./ink { Sheet, View, line }
 import ./journey { Trial }
 import ./masonry
-import ./vec { vec }
+import ./notes
+import ./paper
+import ./vec { bounds, vec }
+
+const title = "Removal of one cathedral, by road"
+
+fn draw_heading(edit sheet: Sheet, seed: Int) {
+  hand = Hand { size: 54.0 }
+  write(edit sheet, title, vec(135.0, 92.0), hand)
+  end = 135.0 + hand.width(title)
+  sheet.stroke(line([vec(130.0, 108.0), vec(end, 106.0)]), 2.4)
+  write(edit sheet, "Street no. {seed}. Allow one morning.", vec(end + 45.0, 92.0), Hand {
+    size: 25.0,
+  })
+}
 
 pub fn render(seed: Int, trials: [Trial]) -> Text {
   var sheet = Sheet(random.stream(seed, 1))
-  view = View { origin: vec(1200.0, 1700.0), scale: 0.12, pen_width: 1.3, shows_fine: true }
-  sheet.draw(view, masonry.building_shapes(trials[trials.size - 1].after.pieces))
+  paper.lay(edit sheet)
+  draw_heading(edit sheet, seed)
+  shapes = masonry.building_shapes(trials[trials.size - 1].after.pieces)
+  sheet.draw(View.fitting(shapes, bounds(170.0, 610.0, 1570.0, 1140.0), 1.25, true), shapes)
+  commentary.draw(edit sheet, notes.write(seed, trials), bounds(1790.0, 55.0, 565.0, 1935.0))
   svg: Html = """
-    <svg xmlns="http://www.w3.org/2000/svg" viewBox="0 0 2400 1800" stroke-linecap="round" stroke-linejoin="round">
+    <svg xmlns="http://www.w3.org/2000/svg" viewBox="0 0 {paper.width} {paper.height}" stroke-linecap="round" stroke-linejoin="round">
+    <title>One More Buttress Should Do</title>
     {sheet.html()}</svg>
 
     """

@@ -26,5 +26,29 @@ pub fn Vec.distance_to_segment(self, start: Vec, end: Vec) -> F64 {
   @minus(start.toward(end, part)).length()
 }
 
+// An upright rectangle.
+pub data Bounds { low: Vec, high: Vec }
+
+pub fn bounds(x: F64, y: F64, width: F64, height: F64) -> Bounds {
+  Bounds { low: vec(x, y), high: vec(x + width, y + height) }
+}
+
+pub fn Bounds.around(points: [Vec]) -> Bounds {
+  var low = points[0], high = points[0]
+  for point in points {
+    low = vec(min(low.x, point.x), min(low.y, point.y))
+    high = vec(max(high.x, point.x), max(high.y, point.y))
+  }
+
+  Bounds { low, high }
+}
+
+pub fn Bounds.size(self) -> Vec { @high.minus(@low) }
+pub fn Bounds.middle(self) -> Vec { @low.toward(@high, 0.5) }
+
+pub fn Bounds.has(self, point: Vec) -> Bool {
+  @low.x <= point.x <= @high.x and @low.y <= point.y <= @high.y
+}
+
 expect vec(5.0, 3.0).distance_to_segment(vec(0.0, 0.0), vec(9.0, 0.0)) == 3.0
 expect vec(-4.0, 3.0).distance_to_segment(vec(0.0, 0.0), vec(9.0, 0.0)) == 5.0
