@@ -21,6 +21,7 @@ pub table Colour | code: Str | shaded_code: Str {
   sapphire       | "#5b87c2" | "#43689d"
   purple         | "#9a4aa2" | "#73327a"
   skin           | "#f3c9a5" | "#dba881"
+  blush          | "#f5d5c4" | "#e5b5a0"
   timber         | "#ad8352" | "#876339"
 }
 
@@ -53,6 +54,12 @@ pub fn Shape.inked(take self, stroke: Colour, width: F64) -> Shape {
   Shape { ..self, stroke, width }
 }
 
+pub fn Shape.moved(self, to: fn(Vec) -> Vec) -> Shape {
+  Shape { ..self, points: @points.map(point => to(point)) }
+}
+
+pub fn extent(shapes: [Shape]) -> Bounds { Bounds.around(shapes.flat_map(shape => shape.points)) }
+
 pub fn circle(centre: Vec, radius: F64, corners: Size = 12) -> List<Vec> {
   List.filled_by(corners, i => centre.plus(vec(radius, 0.0).turned(360.0 * F64(i) / F64(corners))))
 }
@@ -73,11 +80,17 @@ pub fn curve(start: Vec, control: Vec, end: Vec) -> List<Vec> {
 pub data View { origin: Vec, scale: F64, pen_width: F64, shows_fine: Bool }
 
 // The largest view that fits the shapes in `area`, with the road along its bottom.
-pub fn View.fitting(shapes: [Shape], area: Bounds, pen_width: F64, shows_fine: Bool) -> View {
-  extent = Bounds.around(shapes.flat_map(shape => shape.points))
-  scale = min(area.size().x / extent.size().x, area.size().y / extent.high.y)
+pub fn View.fitting(
+  shapes: [Shape],
+  area: Bounds,
+  pen_width: F64,
+  shows_fine: Bool,
+  largest_scale: F64 = 1.0,
+) -> View {
+  whole = extent(shapes)
+  scale = min(largest_scale, min(area.size().x / whole.size().x, area.size().y / whole.high.y))
   View {
-    origin: vec(area.middle().x - extent.middle().x * scale, area.high.y),
+    origin: vec(area.middle().x - whole.middle().x * scale, area.high.y),
     scale,
     pen_width,
     shows_fine,
@@ -120,6 +133,6 @@ pub fn Sheet.stroke(edit self, shape: Shape, pen_width: F64 = 1.0) {
 pub fn Sheet.draw(edit self, view: View, shapes: [Shape]) {
   for shape in shapes {
     if shape.is_fine and not view.shows_fine { continue }
-    @stroke(Shape { ..shape, points: shape.points.map(point => view.place(point)) }, view.pen_width)
+    @stroke(shape.moved(point => view.place(point)), view.pen_width)
   }
 }

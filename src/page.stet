@@ -8,6 +8,7 @@ import ./journey { Trial }
 import ./masonry
 import ./notes
 import ./paper
+import ./sketches
 import ./vec { bounds, vec }
 
 const title = "Removal of one cathedral, by road"
@@ -26,6 +27,7 @@ pub fn render(seed: Int, trials: [Trial]) -> Text {
   var sheet = Sheet(random.stream(seed, 1))
   paper.lay(edit sheet)
   draw_heading(edit sheet, seed)
+  sketches.draw(edit sheet, trials, bounds(125.0, 135.0, 1630.0, 470.0))
   shapes = masonry.building_shapes(trials[trials.size - 1].after.pieces)
   sheet.draw(View.fitting(shapes, bounds(170.0, 610.0, 1570.0, 1140.0), 1.25, true), shapes)
   commentary.draw(edit sheet, notes.write(seed, trials), bounds(1790.0, 55.0, 565.0, 1935.0))

@@ -1,0 +1,59 @@
+// The street and what's on it, in centimetres.
+import ./cathedral { Obstacle }
+import ./ink { Shape, box, circle, curve, line, solid }
+import ./street { Bump }
+import ./vec { Vec, vec }
+
+// The road's surface, with the ground hatched below it.
+pub fn road(west: F64, east: F64, spacing: F64) -> List<Shape> {
+  var shapes: List<Shape> = [line([vec(west, 0.0), vec(east, 0.0)]).inked(:ink, 1.7)]
+  var x = west + spacing
+  while x < east {
+    shapes.push(line([vec(x, 0.0), vec(x - spacing * 0.6, -spacing * 0.6)]).inked(:ink, 0.6))
+    x += spacing
+  }
+
+  shapes
+}
+
+// A bump at `x`, drawn `size` wide to each side so that it can be seen.
+pub fn bump(kind: Bump, x: F64, size: F64) -> List<Shape> {
+  outlines: List<List<Vec>> = match kind {
+    :pothole => [[vec(-1.0, 0.0), vec(-0.7, -0.5), vec(-0.2, -0.8), vec(0.5, -0.6), vec(1.0, 0.0)]]
+    :manhole => [box(-0.6, -1.1, 0.6, 0.0), [vec(0.7, 0.0), vec(1.8, 0.4), vec(1.85, 0.2)]]
+    :cobbles => [-1.2, -0.4, 0.4, 1.2].map(at => circle(vec(at, 0.0), 0.33, 8))
+    :kerb => [box(-1.0, 0.0, 1.0, 0.45)]
+    :crossing => [box(-1.4, -0.3, 1.4, 0.0), box(-0.9, 0.0, -0.6, 0.5), box(0.6, 0.0, 0.9, 0.5)]
+    :hump => [curve(vec(-1.4, 0.0), vec(0.0, 1.1), vec(1.4, 0.0))]
+  }
+
+  outlines.map(points => solid(:dark, points.map(point => point.times(size).plus(vec(x, 0.0)))))
+}
+
+// Its underside is at the obstacle's clearance, all the way from `west` to `east`.
+pub fn overhead(obstacle: Obstacle, west: F64, east: F64) -> List<Shape> {
+  (y, unit) = (F64(obstacle.clearance), (east - west) / 24.0)
+  var shapes = List<Shape>()
+  for x in [west, east - unit] {
+    shapes += match obstacle.overhead {
+      :bridge => [solid(:tile, box(x, 0.0, x + unit, y))]
+      :wires => [
+        solid(:timber, box(x + unit * 0.3, 0.0, x + unit * 0.7, y + unit * 1.6)),
+        line([vec(x - unit * 0.2, y + unit), vec(x + unit * 1.2, y + unit)]),
+      ]
+    }
+  }
+
+  if obstacle.overhead == :wires {
+    sag = curve(vec(west, y + unit), vec((west + east) / 2.0, y - unit * 0.5), vec(east, y + unit))
+    return shapes + [line(sag), line([vec(west, y), vec(east, y)]).inked(:ink, 1.5)]
+  }
+
+  shapes.push(solid(:tile, box(west, y, east, y + unit * 1.6)))
+  for brick in 1..12 {
+    x = west + 2.0 * unit * F64(brick)
+    shapes.push(line([vec(x, y), vec(x, y + unit * 1.6)]))
+  }
+
+  shapes
+}
