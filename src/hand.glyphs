@@ -51,7 +51,7 @@ X 0e 54|5e 04
 Y 0e 39|6e 39|39 34
 Z 0e 5e|5e 04|04 54
 0 2d 0b 06 24 46 4b 2d
-1 0b 2d|2d 24
+1 0b 2d|2d 24|04 44
 2 0b 2d 4c 39 04|04 44
 3 0c 2d 4c 3a 19|19 38 46 24 05
 4 3d 07|07 57|4b 44

@@ -87,8 +87,11 @@ pub fn write(edit sheet: Sheet, text: Str, start: Vec, hand: Hand) {
   for character in text.chars {
     letter = glyph(character)
     drift = 0.8 * drift + sheet.shake(0.015 + 0.075 * hand.fluster)
-    growth = 1.0 + sheet.shake(0.04 + 0.17 * hand.fluster)
-    slant = 0.14 + sheet.shake(0.03 + 0.2 * hand.fluster)
+
+    // Even in a panic, an engineer keeps figures legible.
+    wildness = if character.is_digit() { hand.fluster * 0.2 } else { hand.fluster }
+    growth = 1.0 + sheet.shake(0.04 + 0.17 * wildness)
+    slant = 0.14 + sheet.shake(0.03 + 0.18 * wildness)
     tremor = 0.008 + 0.018 * hand.fluster
     for stroke in letter.strokes {
       var points = List<Vec>()

@@ -2,10 +2,10 @@
 import markup
 import random
 import ./commentary
+import ./figure
 import ./handwriting { Hand, write }
 import ./ink { Sheet, View, line }
 import ./journey { Trial }
-import ./masonry
 import ./notes
 import ./paper
 import ./sketches
@@ -28,8 +28,7 @@ pub fn render(seed: Int, trials: [Trial]) -> Text {
   paper.lay(edit sheet)
   draw_heading(edit sheet, seed)
   sketches.draw(edit sheet, trials, bounds(125.0, 135.0, 1630.0, 470.0))
-  shapes = masonry.building_shapes(trials[trials.size - 1].after.pieces)
-  sheet.draw(View.fitting(shapes, bounds(170.0, 610.0, 1570.0, 1140.0), 1.25, true), shapes)
+  _ = figure.draw(edit sheet, trials[trials.size - 1].after, bounds(150.0, 625.0, 1580.0, 1160.0))
   commentary.draw(edit sheet, notes.write(seed, trials), bounds(1790.0, 55.0, 565.0, 1935.0))
   svg: Html = """
     <svg xmlns="http://www.w3.org/2000/svg" viewBox="0 0 {paper.width} {paper.height}" stroke-linecap="round" stroke-linejoin="round">

@@ -57,3 +57,26 @@ pub fn overhead(obstacle: Obstacle, west: F64, east: F64) -> List<Shape> {
 
   shapes
 }
+
+// A very small tractor, whose back is at `x`, on a rope from the front trailer.
+pub fn tractor(x: F64) -> List<Shape> {
+  body: List<Shape> = [
+    solid(:dark, box(400.0, 240.0, 430.0, 420.0)),
+    solid(:sapphire, [vec(90.0, 240.0), vec(200.0, 240.0), vec(260.0, 330.0), vec(150.0, 390.0)]),
+    solid(:skin, circle(vec(180.0, 420.0), 45.0)),
+    solid(:dark, [vec(130.0, 440.0), vec(170.0, 485.0), vec(265.0, 445.0)]),
+    line([vec(310.0, 250.0), vec(265.0, 330.0)]).inked(:ink, 1.6),
+    solid(:copper, [vec(30.0, 110.0), vec(30.0, 250.0), vec(490.0, 260.0), vec(520.0, 110.0)]),
+    solid(:dark, circle(vec(130.0, 135.0), 135.0, 16)),
+    solid(:gold, circle(vec(130.0, 135.0), 75.0)),
+    solid(:dark, circle(vec(440.0, 72.0), 72.0)),
+    solid(:gold, circle(vec(440.0, 72.0), 36.0)),
+  ]
+  smoke = [0.0, 1.0, 2.0].map(puff => {
+    solid(:paper, circle(vec(410.0 - 55.0 * puff * puff, 490.0 + 115.0 * puff), 32.0 + 18.0 * puff))
+      .fine()
+  })
+
+  rope = line([vec(1170.0, 200.0), vec(x + 30.0, 200.0)]).inked(:timber, 2.2)
+  [rope] + (smoke + body).map(shape => shape.moved(point => point.plus(vec(x, 0.0))))
+}

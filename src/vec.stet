@@ -50,5 +50,16 @@ pub fn Bounds.has(self, point: Vec) -> Bool {
   @low.x <= point.x <= @high.x and @low.y <= point.y <= @high.y
 }
 
+pub fn Bounds.overlaps(self, other: Bounds) -> Bool {
+  @low.x < other.high.x
+    and other.low.x < @high.x
+    and @low.y < other.high.y
+    and other.low.y < @high.y
+}
+
+pub fn Bounds.nearest(self, point: Vec) -> Vec {
+  vec(point.x.clamp(@low.x, @high.x), point.y.clamp(@low.y, @high.y))
+}
+
 expect vec(5.0, 3.0).distance_to_segment(vec(0.0, 0.0), vec(9.0, 0.0)) == 3.0
 expect vec(-4.0, 3.0).distance_to_segment(vec(0.0, 0.0), vec(9.0, 0.0)) == 5.0
