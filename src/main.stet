@@ -32,12 +32,13 @@ fn read_rules(options: Options) -> List<rules.Rule> {
 
 fn compose(options: Options) -> Text {
   if options.print_rules { return rules.standard_text }
-  trials = journey.tow(options.seed, read_rules(options))
+  book = read_rules(options)
+  trials = journey.tow(options.seed, book)
   if options.notes {
     return notes.write(options.seed, trials).map(note => "{note.text()}\n").join("")
   }
 
-  page.render(options.seed, trials)
+  page.render(options.seed, book, trials)
 }
 
 fn run(options: Options) {

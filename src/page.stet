@@ -3,12 +3,15 @@ import markup
 import random
 import ./commentary
 import ./figure
+import ./footer
 import ./handwriting { Hand, write }
 import ./ink { Sheet, View, line }
 import ./journey { Trial }
 import ./notes
 import ./paper
+import ./rules { Rule }
 import ./sketches
+import ./stains
 import ./vec { bounds, vec }
 
 const title = "Removal of one cathedral, by road"
@@ -18,17 +21,33 @@ fn draw_heading(edit sheet: Sheet, seed: Int) {
   write(edit sheet, title, vec(135.0, 92.0), hand)
   end = 135.0 + hand.width(title)
   sheet.stroke(line([vec(130.0, 108.0), vec(end, 106.0)]), 2.4)
-  write(edit sheet, "Street no. {seed}. Allow one morning.", vec(end + 45.0, 92.0), Hand {
-    size: 25.0,
-  })
+  write(
+    edit sheet,
+    "Street no. {seed}. Allow one morning. (Red: new. Pencil: lost.)",
+    vec(end + 45.0, 92.0),
+    Hand { size: 25.0 },
+  )
 }
 
-pub fn render(seed: Int, trials: [Trial]) -> Text {
+// It goes under the ink, and the blots stay clear of the writing, so that nothing is hidden.
+fn spill_tea(edit sheet: Sheet) {
+  stains.cup_ring(edit sheet, vec(330.0 + sheet.shake(120.0), 790.0 + sheet.shake(90.0)))
+  stains.cup_ring(edit sheet, vec(2230.0 + sheet.shake(110.0), 1050.0 + sheet.shake(350.0)))
+  stains.spill(edit sheet, vec(1650.0 + sheet.shake(90.0), 1100.0 + sheet.shake(400.0)), 62.0)
+  stains.spill(edit sheet, vec(2200.0 + sheet.shake(120.0), 1780.0 + sheet.shake(120.0)), 90.0)
+  stains.blot(edit sheet, vec(1715.0, 1890.0 + sheet.shake(25.0)), 16.0)
+}
+
+pub fn render(seed: Int, book: [Rule], trials: [Trial]) -> Text {
   var sheet = Sheet(random.stream(seed, 1))
   paper.lay(edit sheet)
+  spill_tea(edit sheet)
   draw_heading(edit sheet, seed)
-  sketches.draw(edit sheet, trials, bounds(125.0, 135.0, 1630.0, 470.0))
-  _ = figure.draw(edit sheet, trials[trials.size - 1].after, bounds(150.0, 625.0, 1580.0, 1160.0))
+  sketches.draw(edit sheet, trials, bounds(125.0, 130.0, 1630.0, 420.0))
+  view =
+    figure.draw(edit sheet, trials[trials.size - 1].after, bounds(150.0, 590.0, 1580.0, 1190.0))
+  footer.draw_rules(edit sheet, book, trials, vec(135.0, 1866.0))
+  footer.draw_bishop(edit sheet, view, vec(1370.0, 1935.0))
   commentary.draw(edit sheet, notes.write(seed, trials), bounds(1790.0, 55.0, 565.0, 1935.0))
   svg: Html = """
     <svg xmlns="http://www.w3.org/2000/svg" viewBox="0 0 {paper.width} {paper.height}" stroke-linecap="round" stroke-linejoin="round">

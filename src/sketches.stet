@@ -1,6 +1,7 @@
 // The small inked trials. Each shows the building as the hazard left it, with what sprouted in red
 // and what was cut off in pencil.
 import ./cathedral { Obstacle }
+import ./figure
 import ./handwriting { Hand, write }
 import ./ink { Colour, Shape, Sheet, View, circle, solid }
 import ./journey { Trial, Wobble }
@@ -71,7 +72,7 @@ fn scene(trial: Trial) -> (List<Shape>, Text) {
 fn draw_one(edit sheet: Sheet, trial: Trial, cell: Bounds) {
   (shapes, caption) = scene(trial)
   area = Bounds { low: cell.low.plus(vec(10.0, 0.0)), high: cell.high.minus(vec(10.0, 48.0)) }
-  view = View.fitting(shapes, area, 0.75, false, largest_scale)
+  view = View.fitting(shapes, area, 0.85, false, largest_scale)
   west = (area.low.x - view.origin.x) / view.scale
   sheet.draw(
     view,
@@ -91,13 +92,13 @@ fn draw_one(edit sheet: Sheet, trial: Trial, cell: Bounds) {
     edit sheet,
     caption,
     badge.plus(vec(23.0, 6.0)),
-    hand.squeezed(caption, area.size().x - 40.0),
+    hand.squeezed(caption, area.size().x - 60.0),
   )
 }
 
 // In two rows, of which the second is taller.
 pub fn draw(edit sheet: Sheet, trials: [Trial], area: Bounds) {
-  (width, first_row) = (area.size().x / F64(per_row), area.size().y * 0.46)
+  (width, first_row) = (area.size().x / F64(per_row), area.size().y * 0.48)
   for index, trial in trials {
     x = area.low.x + width * F64(index % per_row)
     cell = if index < per_row {
@@ -107,5 +108,10 @@ pub fn draw(edit sheet: Sheet, trials: [Trial], area: Bounds) {
     }
 
     draw_one(edit sheet, trial, cell)
+
+    // Each leads to the next, and the last one leads down to the finished building.
+    corner = cell.high.minus(vec(12.0, 22.0))
+    next = if index + 1 < trials.size { vec(20.0, 0.0) } else { vec(-85.0, 125.0) }
+    figure.arrow(edit sheet, corner.minus(vec(14.0, 0.0)), corner.plus(next).minus(vec(4.0, 0.0)))
   }
 }
