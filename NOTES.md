@@ -16,3 +16,19 @@
 4. The notes tell the truth.
 5. A bridge or a wire cuts what's in its way, and with the standard rules it comes back bushier.
 6. The same seed and rules give the same page.
+
+## Other rules that a user would notice
+- A street has 14 hazards. The first is a pothole, and two bridges and one set of wires come among
+  trials 6 to 13. Each of those is set to the height of the building that meets it, but never so low
+  as to touch the cathedral that left the yard.
+- A bridge cuts every piece that reaches above it. Wires cut only spires, pinnacles, roses and
+  gargoyles. Regrowth starts after the obstacle, so it may be taller.
+- One use of a rule is judged as a whole: its pieces together have to work against the lean. The
+  engineer keeps going past level, which causes the next wobble.
+- A rule whose pieces can't all fit on one host is never used.
+- A buttress that's too high, or too near another wheel, keeps its wheel in the air. That wheel bears
+  no weight.
+- Each note ends with a remark, which is the engineer's mood and not a measurement.
+- A sketch leans by the true angle, but its bump is drawn larger than life.
+- The page lists at most 24 rules, and shortens long ones. All of them still apply.
+- The seed is 1 if none is given. `--out` refuses to overwrite the file that `--rules` names.
