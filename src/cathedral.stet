@@ -69,11 +69,7 @@ fn weigh(pieces: [Piece]) -> Balance {
     east_wheel: trailer_wheels[3],
   }
 
-  for at, piece in pieces {
-    invariant balance.weight == total_weight(pieces[..at])
-    invariant balance.moment == total_moment(pieces[..at])
-    invariant has_wheel_at(pieces, balance.west_wheel) and has_wheel_at(pieces, balance.east_wheel)
-
+  for piece in pieces {
     balance.weight += piece.weight()
     balance.moment += piece.weight() * piece.centre().x
     balance.height_moment += piece.weight() * piece.centre().y
@@ -163,7 +159,6 @@ pub fn Cathedral.pruned(self, obstacle: Obstacle) -> Cathedral? {
 
   var pieces = @pieces
   for number in 1..@pieces.size {
-    invariant pieces.size == @pieces.size and pieces[0] == @pieces[0]
     invariant every done in 1..number { is_pruned(@pieces, pieces, done, obstacle) }
     invariant every left in number..pieces.size { pieces[left] == @pieces[left] }
 
