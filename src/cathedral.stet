@@ -154,6 +154,7 @@ pub fn Obstacle.strikes(self, piece: Piece) -> Bool {
 pub fn Cathedral.pruned(self, obstacle: Obstacle) -> Cathedral? {
   claim if result is some(after) {
     after.pieces.size == @pieces.size
+      and after.pieces[0] == @pieces[0]
       and every number in 1..@pieces.size { is_pruned(@pieces, after.pieces, number, obstacle) }
   }
 
