@@ -26,7 +26,7 @@ spec fn is_joined(piece: Piece, host: Piece) -> Bool {
 }
 
 // There's a wheel on the road to each side of the centre of gravity.
-spec fn is_over_wheels(pieces: [Piece]) -> Bool {
+pub spec fn is_over_wheels(pieces: [Piece]) -> Bool {
   weight = total_weight(pieces)
   moment = total_moment(pieces)
   weight > 0
@@ -58,6 +58,9 @@ pub data Balance {
 fn weigh(pieces: [Piece]) -> Balance {
   claim result.weight == total_weight(pieces) and result.moment == total_moment(pieces)
   claim has_wheel_at(pieces, result.west_wheel) and has_wheel_at(pieces, result.east_wheel)
+  claim every x: Int {
+    if has_wheel_at(pieces, x) { result.west_wheel <= x <= result.east_wheel }
+  }
 
   var balance = Balance {
     weight: 0,
@@ -89,7 +92,7 @@ fn Balance.stands(self) -> Bool {
 }
 
 fn can_stand(pieces: [Piece]) -> Bool {
-  claim if result { is_over_wheels(pieces) }
+  claim result == is_over_wheels(pieces)
 
   weigh(pieces).stands()
 }
@@ -135,9 +138,28 @@ pub fn Cathedral.height(self) -> Int {
 // Returns the building with these shoots on piece number `host`, or none if it would fall over.
 pub fn Cathedral.with_shoots(self, host: Size, shoots: [Shoot]) -> Cathedral? {
   require host < @pieces.size and not @pieces[host].is_lost
+  spec grown = @pieces + shoots.map(shoot => @pieces[host].bear(host, shoot))
+  claim (result is not none) == is_over_wheels(grown)
+  claim if result is some(after) {
+    after.pieces.size == @pieces.size + shoots.size
+      and after.pieces[..@pieces.size] == @pieces
+      and every index, shoot in shoots { is_built(after.pieces[@pieces.size + index], host, shoot) }
+  }
 
   pieces = @pieces + shoots.map(shoot => @pieces[host].bear(host, shoot))
   if can_stand(pieces) { Cathedral { pieces } } else { none }
+}
+
+// The piece stands on that host, just as it was designed.
+spec fn is_built(piece: Piece, host: Int, shoot: Shoot) -> Bool {
+  piece.host == host
+    and not piece.is_lost
+    and piece.kind == shoot.kind
+    and piece.along == shoot.along
+    and piece.tip.x - piece.root.x == shoot.reach.x
+    and piece.tip.y - piece.root.y == shoot.reach.y
+    and piece.scale == shoot.scale
+    and piece.leg == shoot.leg
 }
 
 pub type Overhead = bridge | wires
@@ -145,34 +167,61 @@ pub data Obstacle { overhead: Overhead, clearance: Int }
 
 // A bridge stops everything. Wires ride up over what's blunt, and catch on what's pointed.
 pub fn Obstacle.strikes(self, piece: Piece) -> Bool {
+  claim result == is_in_way(piece, self)
+
   is_pointed = piece.kind is :spire | :pinnacle | :rose | :gargoyle
   piece.top() > @clearance and (@overhead == :bridge or is_pointed)
+}
+
+pub spec fn is_in_way(piece: Piece, obstacle: Obstacle) -> Bool {
+  is_too_high = piece.root.y > obstacle.clearance or piece.tip.y > obstacle.clearance
+  match obstacle.overhead {
+    :bridge => is_too_high
+    :wires => is_too_high and piece.kind is :spire | :pinnacle | :rose | :gargoyle
+  }
 }
 
 // Returns the building without what the obstacle strikes, or anything that those pieces carried.
 // Returns none if it would then fall over.
 pub fn Cathedral.pruned(self, obstacle: Obstacle) -> Cathedral? {
+  claim (result is not none) == is_over_wheels(remains(@pieces, obstacle))
+  claim if result is some(after) { after.pieces == remains(@pieces, obstacle) }
+
+  // Nothing is driven through the obstacle.
   claim if result is some(after) {
-    after.pieces.size == @pieces.size
-      and after.pieces[0] == @pieces[0]
-      and every number in 1..@pieces.size { is_pruned(@pieces, after.pieces, number, obstacle) }
+    every piece in after.pieces[1..] { piece.is_lost or not is_in_way(piece, obstacle) }
   }
 
   var pieces = @pieces
   for number in 1..@pieces.size {
-    invariant every done in 1..number { is_pruned(@pieces, pieces, done, obstacle) }
+    invariant pieces.size == @pieces.size
+    invariant every done in 0..number {
+      pieces[done] == Piece { ..@pieces[done], is_lost: is_gone(@pieces, done, obstacle) }
+    }
+
     invariant every left in number..pieces.size { pieces[left] == @pieces[left] }
 
     piece = @pieces[number]
     if obstacle.strikes(piece) or pieces[piece.host].is_lost { pieces[number].is_lost = true }
   }
 
+  prove pieces == remains(@pieces, obstacle)
   if can_stand(pieces) { Cathedral { pieces } } else { none }
 }
 
-// Nothing moves, and a piece is lost exactly if it was already, was struck, or has lost its host.
-spec fn is_pruned(before: [Piece], after: [Piece], number: Int, obstacle: Obstacle) -> Bool {
-  piece = before[number]
-  is_lost = piece.is_lost or obstacle.strikes(piece) or after[piece.host].is_lost
-  after[number] == Piece { ..piece, is_lost }
+// What a pruning leaves. Nothing moves.
+pub spec fn remains(pieces: [Piece], obstacle: Obstacle) -> [Piece] {
+  range_list(0, pieces.size)
+    .map(number => Piece { ..pieces[number], is_lost: is_gone(pieces, number, obstacle) })
+}
+
+// The nave stays. Any other piece is gone if it was already, is in the way, or has lost its host.
+pub spec fn is_gone(pieces: [Piece], number: Int, obstacle: Obstacle) -> Bool {
+  decreases number
+
+  if not (0 < number < pieces.size) { return false }
+  piece = pieces[number]
+  piece.is_lost
+    or is_in_way(piece, obstacle)
+    or (piece.host < number and is_gone(pieces, piece.host, obstacle))
 }
