@@ -44,6 +44,35 @@ spec fn has_wheel_at(pieces: [Piece], x: Int) -> Bool {
   trailer_wheels.has(x) or any piece in pieces { piece.is_rolling() and piece.tip.x == x }
 }
 
+spec fn wheel_count(pieces: [Piece]) -> Int { 4 + pieces.count(piece => piece.is_rolling()) }
+
+// The trailers' wheels are symmetrical, so they add nothing.
+spec fn wheel_total(pieces: [Piece]) -> Int {
+  pieces.sum(piece => if piece.is_rolling() { piece.tip.x } else { 0 })
+}
+
+// How far the centre of gravity is east of the wheels' average position, as the top of a fraction.
+pub spec fn excess(pieces: [Piece]) -> Int {
+  total_moment(pieces) * wheel_count(pieces) - wheel_total(pieces) * total_weight(pieces)
+}
+
+// The bottom of that fraction.
+pub spec fn spread(pieces: [Piece]) -> Int { total_weight(pieces) * wheel_count(pieces) }
+
+// Every figure in the balance is that of these pieces.
+pub spec fn is_balance_of(balance: Balance, pieces: [Piece]) -> Bool {
+  balance.weight == total_weight(pieces)
+    and balance.moment == total_moment(pieces)
+    and balance.height_moment == pieces.sum(piece => piece.weight() * piece.centre().y)
+    and balance.wheels == wheel_count(pieces)
+    and balance.wheel_sum == wheel_total(pieces)
+    and has_wheel_at(pieces, balance.west_wheel)
+    and has_wheel_at(pieces, balance.east_wheel)
+    and every x: Int {
+      if has_wheel_at(pieces, x) { balance.west_wheel <= x <= balance.east_wheel }
+    }
+}
+
 // The sums that say how a building sits on its wheels.
 pub data Balance {
   weight: Int,
@@ -56,11 +85,7 @@ pub data Balance {
 }
 
 fn weigh(pieces: [Piece]) -> Balance {
-  claim result.weight == total_weight(pieces) and result.moment == total_moment(pieces)
-  claim has_wheel_at(pieces, result.west_wheel) and has_wheel_at(pieces, result.east_wheel)
-  claim every x: Int {
-    if has_wheel_at(pieces, x) { result.west_wheel <= x <= result.east_wheel }
-  }
+  claim is_balance_of(result, pieces)
 
   var balance = Balance {
     weight: 0,
@@ -107,6 +132,10 @@ pub fn Balance.offset(self) -> Int {
 }
 
 pub fn Balance.heavy_side(self) -> Side {
+  claim if @weight > 0 and @wheels > 0 {
+    (result == :west) == (@moment * @wheels < @wheel_sum * @weight)
+  }
+
   if @offset() < 0 { :west } else { :east }
 }
 
@@ -128,7 +157,12 @@ pub fn Cathedral.new() -> Cathedral {
   Cathedral { pieces }
 }
 
-pub fn Cathedral.balance(self) -> Balance { weigh(@pieces) }
+pub fn Cathedral.balance(self) -> Balance {
+  claim is_balance_of(result, @pieces)
+
+  weigh(@pieces)
+}
+
 pub fn Cathedral.standing(self) -> List<Piece> { @pieces.filter(piece => not piece.is_lost) }
 
 pub fn Cathedral.height(self) -> Int {

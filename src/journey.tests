@@ -1,35 +1,7 @@
-// These tests audit the record of a journey. They work out the physics again from the pieces, in
-// floating point, and don't use the building's own sums.
+// These tests audit the record of a journey, against the physics in physics.tests.
+import ./physics { driven_under, is_standing, leans_by, list_of }
 import ./piece { Kind }
 import ./rules as rulebook
-
-fn wheels_of(pieces: [Piece]) -> List<F64> {
-  var wheels: List<F64> = [-950.0, -350.0, 350.0, 950.0]
-  for piece in pieces {
-    if piece.kind == :buttress and not piece.is_lost and piece.tip.y - piece.leg == 0 {
-      wheels.push(F64(piece.tip.x))
-    }
-  }
-
-  wheels
-}
-
-fn centre_of(pieces: [Piece]) -> F64 {
-  standing = pieces.filter(piece => not piece.is_lost)
-  moment = standing.sum(piece => F64(piece.weight()) * F64(piece.centre().x))
-  moment / standing.sum(piece => F64(piece.weight()))
-}
-
-// Positive if it's heavy to the east.
-fn list_of(pieces: [Piece]) -> F64 {
-  wheels = wheels_of(pieces)
-  centre_of(pieces) - wheels.sum() / F64(wheels.size)
-}
-
-fn is_standing(pieces: [Piece]) -> Bool {
-  (wheels, centre) = (wheels_of(pieces), centre_of(pieces))
-  wheels.any(x => x < centre) and wheels.any(x => x > centre)
-}
 
 fn audit_building(pieces: [Piece]) {
   expect is_standing(pieces)
@@ -73,11 +45,6 @@ fn audit_sproutings(trial: Trial, rules: [Rule]) {
   expect next == pieces.size
 }
 
-fn is_in_way(piece: Piece, obstacle: Obstacle) -> Bool {
-  snags = obstacle.overhead == :bridge or [Kind.spire, :pinnacle, :rose, :gargoyle].has(piece.kind)
-  not piece.is_lost and snags and max(piece.root.y, piece.tip.y) > obstacle.clearance
-}
-
 // The event that's recorded is the one that happened.
 fn audit_event(trial: Trial) {
   before = trial.before.pieces
@@ -85,24 +52,19 @@ fn audit_event(trial: Trial) {
   match trial.event {
     :wobbled(wobble) => {
       expect wobble.lean.tenths > 0 and (wobble.lean.side == :west) == (list_of(before) < 0.0)
+      expect wobble.bump.least <= wobble.size <= wobble.bump.most
+      expect leans_by(before, wobble.size, F64(wobble.lean.tenths) / 10.0)
     }
     :pruned(obstacle, lost) => {
       expect lost.size > 0
       for number, piece in before {
-        falls = is_in_way(piece, obstacle) or (not piece.is_lost and lost.has(piece.host))
+        falls = physics.is_in_way(piece, obstacle) or (not piece.is_lost and lost.has(piece.host))
         expect lost.count(each_lost => each_lost == number) == if falls { 1 } else { 0 }
         if falls { expected[number].is_lost = true }
       }
     }
-    :cleared(obstacle) => expect not before.any(piece => is_in_way(piece, obstacle))
-    :went_round(obstacle) => {
-      var rest = before
-      for number, piece in before {
-        if is_in_way(piece, obstacle) or rest[piece.host].is_lost { rest[number].is_lost = true }
-      }
-
-      expect not is_standing(rest)
-    }
+    :cleared(obstacle) => expect not before.any(piece => physics.is_in_way(piece, obstacle))
+    :went_round(obstacle) => expect not is_standing(driven_under(before, obstacle))
   }
 
   expect trial.after.pieces[..before.size] == expected

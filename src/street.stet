@@ -51,7 +51,44 @@ pub data Lean { side: Side, tenths: Int }  // of a degree
 // A bump tips the building toward its heavy side. It sags further the more its weight is off
 // centre, and jolts further the higher its weight is, and a long wheelbase resists both.
 pub fn lean_at(balance: Balance, bump_size: Int) -> Lean {
+  claim result.side == balance.heavy_side()
+
+  // The angle is the sag and the jolt over the wheelbase, rounded up.
+  claim if balance.wheelbase() > 0 {
+    (result.tenths - 1) * balance.wheelbase()
+      < push(balance, bump_size)
+      <= result.tenths * balance.wheelbase()
+  }
+
   sag = 45 * balance.offset().abs()
   jolt = 2 * bump_size * balance.centre().y
   Lean { side: balance.heavy_side(), tenths: (sag + jolt).ceil_div(balance.wheelbase()) }
+}
+
+spec fn push(balance: Balance, bump_size: Int) -> Int {
+  45 * balance.offset().abs() + 2 * bump_size * balance.centre().y
+}
+
+// Being further off centre, or meeting a bigger bump, never makes a building lean less.
+pub proof fn worse_never_leans_less(mild: Balance, worse: Balance, small: Size, big: Size) {
+  require mild.weight > 0 and mild.wheels > 0 and worse.weight > 0 and worse.wheels > 0
+  require mild.wheelbase() == worse.wheelbase() > 0
+  require mild.centre().y == worse.centre().y >= 0
+  require mild.offset().abs() <= worse.offset().abs() and small <= big
+  claim if lean_at(mild, small) returns less and lean_at(worse, big) returns more {
+    less.tenths <= more.tenths
+  }
+
+  if lean_at(mild, small) returns less and lean_at(worse, big) returns more {
+    prove small * mild.centre().y <= big * mild.centre().y
+    prove push(mild, small) <= push(worse, big)
+    prove (less.tenths - 1) * mild.wheelbase() < push(mild, small)
+    prove push(worse, big) <= more.tenths * mild.wheelbase()
+    factors_in_order(less.tenths - 1, more.tenths, mild.wheelbase())
+  }
+}
+
+proof fn factors_in_order(a: Int, b: Int, times: Int) {
+  require times > 0 and a * times < b * times
+  claim a < b
 }
