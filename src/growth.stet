@@ -1,6 +1,8 @@
 // Decides what sprouts: the rules and the seed propose, and the physics accepts or refuses.
+part proofs/growth
+
 import random { Rng }
-import ./cathedral { Cathedral }
+import ./cathedral { Cathedral, excess, spread }
 import ./piece { Piece, Side }
 import ./rules { Rule }
 import ./shoots { Site }
@@ -26,7 +28,12 @@ data Bud { site: Site, rule: Size, least_room: F64 = least_room }
 // Returns true if going from `before` to `after` works against a lean toward `low_side`, by a
 // wheel on that side or by weight on the other.
 fn corrects(before: Cathedral, after: Cathedral, low_side: Side) -> Bool {
-  low_side.sign() * (after.balance().offset() - before.balance().offset()) < 0
+  claim if result { works_against(before.pieces, after.pieces, low_side) }
+
+  (was, now) = (before.balance().offset(), after.balance().offset())
+  proof offsets_in_order(before, after, was, now)
+  proof offsets_in_order(after, before, now, was)
+  low_side.sign() * (now - was) < 0
 }
 
 // The engineer always overdoes it, which causes the next wobble, but not by more than `zeal`
@@ -36,8 +43,29 @@ fn overdoes(after: Cathedral, low_side: Side, zeal: Int) -> Bool {
   10 * low_side.opposite().sign() * balance.offset() > zeal * balance.wheelbase()
 }
 
+// What a sprouting is for. With no zeal, a correction may go as far past level as it likes.
+type Aim = regrow | correct(low_side: Side, zeal: Int?)
+
+fn Aim.accepts(self, before: Cathedral, after: Cathedral) -> Bool {
+  claim if result { @is_served(before.pieces, after.pieces) }
+
+  match self {
+    :regrow => true
+    :correct(low_side, none) => corrects(before, after, low_side)
+    :correct(low_side, some(zeal)) =>
+      corrects(before, after, low_side) and not overdoes(after, low_side, zeal)
+  }
+}
+
+spec fn Aim.is_served(self, before: [Piece], after: [Piece]) -> Bool {
+  if self is :correct(low_side, _) { works_against(before, after, low_side) }
+}
+
 // Every rule that applies to a standing piece whose number is `from` or more.
 fn buds(building: Cathedral, rules: [Rule], from: Size) -> List<Bud> {
+  claim all_apply(result, building.pieces, rules)
+  claim every bud in result { bud.site.stump is none and bud.site.host >= from }
+
   var found = List<Bud>()
   for host in from..building.pieces.size {
     piece = building.pieces[host]
@@ -65,6 +93,13 @@ fn appeal(pieces: [Piece], first: Size) -> F64 {
 }
 
 fn propose(building: Cathedral, rules: [Rule], bud: Bud, edit rng: Rng) -> Proposal? {
+  proved require bud.rule < rules.size and applies(building.pieces, bud.site, rules[bud.rule])
+  claim if result is some(proposal) {
+    follows_rule(proposal.building.pieces, proposal.sprouting, rules)
+      and proposal.building.pieces[..proposal.sprouting.first] == building.pieces
+      and proposal.sprouting.site == bud.site
+  }
+
   designed = try shoots.design(building, bud.site, rules[bud.rule].shoots, edit rng)
   grown = try building.with_shoots(bud.site.host, designed)
   first = building.pieces.size
@@ -83,20 +118,26 @@ fn propose(building: Cathedral, rules: [Rule], bud: Bud, edit rng: Rng) -> Propo
 }
 
 // Tries some of the buds, and grows the best that's acceptable. Returns false if none was.
-fn Growth.sprout_one(
-  edit self,
-  rules: [Rule],
-  choices: [Bud],
-  edit rng: Rng,
-  is_acceptable: fn(Cathedral, Cathedral) -> Bool,
-) -> Bool {
+fn Growth.sprout_one(edit self, rules: [Rule], choices: [Bud], aim: Aim, edit rng: Rng) -> Bool {
+  proved require all_apply(choices, @building.pieces, rules)
+  claim if not result { self == old self }
+  claim if result {
+    is_step(old self, self, choices, rules)
+      and aim.is_served((old @building).pieces, @building.pieces)
+  }
+
   for _ in 0..patience {
     var best: Proposal? = none
     for _ in 0..proposals_per_choice {
+      invariant if best is some(kept) {
+        is_sprouted(@building.pieces, kept.building.pieces, kept.sprouting, choices, rules)
+          and aim.is_served(@building.pieces, kept.building.pieces)
+      }
+
       bud = rng.choice(choices) else return false
       proposal = propose(@building, rules, bud, edit rng) else continue
       is_best = best is not some(rival) or proposal.score > rival.score
-      if is_best and is_acceptable(@building, proposal.building) { best = proposal }
+      if is_best and aim.accepts(@building, proposal.building) { best = proposal }
     }
 
     if take best is some(chosen) {
@@ -119,20 +160,20 @@ pub fn answer_lean(
   favourite: Size?,
   edit rng: Rng,
 ) -> Growth {
+  claim result.comes_from(building, rules, :lean(low_side))
+
   zeal = rng.between(10, 17)
   var growth = Growth { building }
   if favourite is some(rule) {
     choices = buds(building, rules, 0).filter(bud => bud.rule == rule)
-    _ = growth.sprout_one(rules, choices, edit rng, (a, b) => corrects(a, b, low_side))
+    _ = growth.sprout_one(rules, choices, :correct(low_side, none), edit rng)
   }
 
   while growth.building.pieces.size < building.pieces.size + wanted {
-    choices = buds(growth.building, rules, 0)
-    has_grown = growth.sprout_one(rules, choices, edit rng, (a, b) => {
-      corrects(a, b, low_side) and not overdoes(b, low_side, zeal)
-    })
+    invariant growth.comes_from(building, rules, :lean(low_side))
 
-    if not has_grown { break }
+    choices = buds(growth.building, rules, 0)
+    if not growth.sprout_one(rules, choices, :correct(low_side, zeal), edit rng) { break }
   }
 
   growth
@@ -140,6 +181,9 @@ pub fn answer_lean(
 
 // Every `cut` rule that applies to this lost piece. It left no stump if its host went too.
 fn stump_buds(building: Cathedral, rules: [Rule], stump: Size) -> List<Bud> {
+  claim if building.pieces[stump].is_lost { all_apply(result, building.pieces, rules) }
+  claim every bud in result { bud.site.stump == stump }
+
   piece = building.pieces[stump]
   var found = List<Bud>()
   for index, rule in rules {
@@ -161,21 +205,109 @@ pub fn answer_pruning(
   wanted: Int,
   edit rng: Rng,
 ) -> Growth {
+  proved require every stump in lost {
+    stump < building.pieces.size and building.pieces[stump].is_lost
+  }
+
+  claim result.comes_from(building, rules, :pruning(lost))
+
   var growth = Growth { building }
   for stump in lost {
-    _ = growth.sprout_one(rules, stump_buds(building, rules, stump), edit rng, (_, _) => true)
+    invariant growth.comes_from(building, rules, :pruning(lost))
+    invariant building.pieces.is_prefix_of(growth.building.pieces)
+
+    choices = stump_buds(building, rules, stump)
+    _ = growth.sprout_one(rules, choices, :regrow, edit rng)
   }
 
   while growth.building.pieces.size < building.pieces.size + wanted {
+    invariant growth.comes_from(building, rules, :pruning(lost))
+    invariant building.pieces.is_prefix_of(growth.building.pieces)
+
     choices = buds(growth.building, rules, building.pieces.size)
-    if growth.sprout_one(rules, choices, edit rng, (_, _) => true) { continue }
+    if growth.sprout_one(rules, choices, :regrow, edit rng) { continue }
 
     // The stumps sprout again, and the shoots push through whatever is in their way.
     crowded = (choices + lost.flat_map(stump => stump_buds(building, rules, stump))).map(
       bud => Bud { ..bud, least_room: -F64.infinity() }
     )
-    if not growth.sprout_one(rules, crowded, edit rng, (_, _) => true) { break }
+    if not growth.sprout_one(rules, crowded, :regrow, edit rng) { break }
   }
 
   growth
+}
+
+// What the growth is an answer to.
+pub spec type Cause = lean(low_side: Side) | pruning(lost: [Size])
+
+// `after` is `before` and what these sproutings added, in order, with no piece unaccounted for.
+// Each of them follows its rule and answers the cause.
+pub spec fn is_grown(
+  before: [Piece],
+  after: [Piece],
+  sproutings: [Sprouting],
+  rules: [Rule],
+  cause: Cause,
+) -> Bool {
+  last = sproutings.last() else return after == before
+  follows_rule(after, last, rules)
+    and answers(after, last, cause, before.size)
+    and is_grown(before, after[..last.first], sproutings[..sproutings.size - 1], rules, cause)
+}
+
+// The pieces at the end of the list are the rule's shoots, standing at a site where it applies.
+spec fn follows_rule(pieces: [Piece], sprouting: Sprouting, rules: [Rule]) -> Bool {
+  Sprouting { rule, site, first } = sprouting
+  rule < rules.size
+    and pieces.size == first + rules[rule].shoots.size
+    and applies(pieces[..first], site, rules[rule])
+    and every index, kind in rules[rule].shoots {
+      stands_at(pieces, pieces[first + index], site) and pieces[first + index].kind == kind
+    }
+}
+
+// A plain rule applies to a standing piece of its kind, and a `cut` rule to where one was lost.
+spec fn applies(pieces: [Piece], site: Site, rule: Rule) -> Bool {
+  site.host < pieces.size and not pieces[site.host].is_lost and match site.stump {
+    none => not rule.is_for_stump and pieces[site.host].kind == rule.from
+    some(stump) => rule.is_for_stump
+      and stump < pieces.size
+      and pieces[stump].is_lost
+      and pieces[stump].host == site.host
+      and pieces[stump].kind == rule.from
+  }
+}
+
+spec fn stands_at(pieces: [Piece], piece: Piece, site: Site) -> Bool {
+  not piece.is_lost
+    and piece.host == site.host
+    and if site.stump is some(stump) { stump < pieces.size and piece.along == pieces[stump].along }
+}
+
+// A lean is answered by working against it. A pruning is answered from a stump that it left, or
+// from this trial's regrowth, whose pieces are numbered from `first_new`.
+spec fn answers(pieces: [Piece], sprouting: Sprouting, cause: Cause, first_new: Int) -> Bool {
+  Sprouting { site, first, .. } = sprouting
+  match cause {
+    :lean(low_side) => site.stump is none
+      and first <= pieces.size
+      and works_against(pieces[..first], pieces, low_side)
+    :pruning(lost) => is_regrowth(site, lost, first_new)
+  }
+}
+
+spec fn is_regrowth(site: Site, lost: [Size], first_new: Int) -> Bool {
+  if site.stump is some(stump) { lost.has(stump) } else { site.host >= first_new }
+}
+
+// Measured from the wheels' average position, the centre of gravity moves away from the low side.
+spec fn works_against(before: [Piece], after: [Piece], low_side: Side) -> Bool {
+  opaque
+
+  (was, now) = (excess(before) * spread(after), excess(after) * spread(before))
+  if low_side == :west { now > was } else { now < was }
+}
+
+pub spec fn Growth.comes_from(self, start: Cathedral, rules: [Rule], cause: Cause) -> Bool {
+  is_grown(start.pieces, @building.pieces, @sproutings, rules, cause)
 }

@@ -16,13 +16,26 @@ pub data Site { host: Size, stump: Size? = none }
 // Returns one shoot of each kind, or none if one of them has no room. They go on alternate sides,
 // except that buttresses sometimes double up, as real ones do.
 pub fn design(building: Cathedral, site: Site, kinds: [Kind], edit rng: Rng) -> List<Shoot>? {
+  claim if result is some(designed) {
+    designed.size == kinds.size and every index, shoot in designed {
+      shoot.kind == kinds[index]
+        and if site.stump is some(stump) { shoot.along == building.pieces[stump].along }
+    }
+  }
+
   host = building.pieces[site.host]
   outward: Side = if host.tip.x < 0 { :west } else { :east }
   var side = if host.kind != :nave and rng.chance(0.35) { outward.opposite() } else { outward }
   if host.kind == :nave and rng.chance(0.5) { side = side.opposite() }
 
   var shoots = List<Shoot>(), siblings = List<Piece>()
-  for kind in kinds {
+  for at, kind in kinds {
+    invariant shoots.size == at
+    invariant every index, shoot in shoots {
+      shoot.kind == kinds[index]
+        and if site.stump is some(stump) { shoot.along == building.pieces[stump].along }
+    }
+
     stump = site.stump.map(number => building.pieces[number])
     shoot = shape(building, host, stump, kind, side, edit rng)
     piece = host.bear(site.host, shoot)
@@ -45,6 +58,8 @@ fn shape(
   side: Side,
   edit rng: Rng,
 ) -> Shoot {
+  claim result.kind == kind and if stump is some(cut) { result.along == cut.along }
+
   along = stump?.along else joint(host, kind, side, edit rng)
   root = host.point_at(along)
   scale = (host.scale * rng.between(86, 104) / 100).clamp(smallest_scale, 100)
