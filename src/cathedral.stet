@@ -9,6 +9,8 @@ pub const yard_pieces = 2
 
 pub type Cathedral { pub readonly pieces: List<Piece> }
   claim @pieces.size >= yard_pieces and @pieces[0].kind == :nave and not @pieces[0].is_lost
+  claim @pieces[0].root == Point { x: -1000, y: 1100 }
+    and @pieces[0].tip == Point { x: 1000, y: 1100 }
   claim every number in 1..@pieces.size { is_attached(@pieces, number) }
   claim is_over_wheels(@pieces)
 

@@ -1,7 +1,9 @@
 // Tows a cathedral down the street, and records what happened at each hazard.
+part proofs/journey
+
 import random { Rng }
-import ./cathedral { Cathedral, Obstacle, Overhead }
-import ./growth { Sprouting }
+import ./cathedral { Cathedral, Obstacle, Overhead, excess, is_in_way, is_over_wheels, remains }
+import ./growth { Sprouting, is_grown }
 import ./piece { Piece }
 import ./rules { Rule }
 import ./street { Bump, Lean }
@@ -33,6 +35,8 @@ fn pieces_wanted(number: Int, building: Cathedral) -> Int {
 }
 
 fn wobble(number: Int, before: Cathedral, bump: Bump, rules: [Rule], edit rng: Rng) -> Trial {
+  claim result.number == number and result.before == before and is_true_record(result, rules)
+
   size = rng.between(bump.least, bump.most)
   lean = street.lean_at(before.balance(), size)
   favourite: Size? = if number <= opening_trials { number - 1 } else { none }
@@ -43,11 +47,15 @@ fn wobble(number: Int, before: Cathedral, bump: Bump, rules: [Rule], edit rng: R
 }
 
 fn duck(number: Int, before: Cathedral, overhead: Overhead, rules: [Rule], edit rng: Rng) -> Trial {
+  claim result.number == number and result.before == before and is_true_record(result, rules)
+
   obstacle = street.obstacle_for(overhead, before, edit rng)
   unchanged = Trial { number, event: :cleared(obstacle), before, after: before, sproutings: [] }
   cut = before.pruned(obstacle) else return Trial { ..unchanged, event: :went_round(obstacle) }
   var lost = List<Size>()
   for index, piece in cut.pieces {
+    invariant lost == newly_lost(before.pieces, cut.pieces, index)
+
     if piece.is_lost and not before.pieces[index].is_lost { lost.push(index) }
   }
 
@@ -64,17 +72,72 @@ fn duck(number: Int, before: Cathedral, overhead: Overhead, rules: [Rule], edit 
   }
 }
 
-pub fn tow(seed: Int, rules: [Rule]) -> List<Trial> {
+pub fn tow(seed: Int, rules: [Rule]) -> List<Trial> uses nothing {
+  claim result.size == street.trial_count
+  claim every index, trial in result { trial.number == index + 1 and is_true_record(trial, rules) }
+
+  // Nothing happens to the building between trials.
+  claim result[0].before == Cathedral.new()
+  claim every index in 1..result.size { result[index].before == result[index - 1].after }
+
+  // Nothing turns up on the finished building that the rules never asked for.
+  claim has_no_strays(result[result.size - 1].after.pieces, rules)
+
   var rng = random.new(seed), building = Cathedral.new(), trials = List<Trial>()
   for index, hazard in street.lay_out(edit rng) {
+    invariant trials.size == index
+    invariant has_no_strays(building.pieces, rules)
+    invariant building == if index == 0 { Cathedral.new() } else { trials[index - 1].after }
+    invariant every at, done in trials { done.number == at + 1 and is_true_record(done, rules) }
+    invariant if index > 0 { trials[0].before == Cathedral.new() }
+    invariant every at in 1..trials.size { trials[at].before == trials[at - 1].after }
+
     trial = match hazard {
       :underfoot(bump) => wobble(index + 1, building, bump, rules, edit rng)
       :overhead(overhead) => duck(index + 1, building, overhead, rules, edit rng)
     }
 
+    proof adds_no_strays(trial, rules)
     building = trial.after
     trials.push(trial)
   }
 
   trials
+}
+
+// The event that's recorded really happened, and it accounts for every change to the building.
+spec fn is_true_record(trial: Trial, rules: [Rule]) -> Bool {
+  opaque
+
+  (before, after) = (trial.before.pieces, trial.after.pieces)
+  is_unchanged = after == before and trial.sproutings.is_empty()
+  match trial.event {
+    :wobbled(wobble) => is_real_lean(trial.before, wobble)
+      and is_grown(before, after, trial.sproutings, rules, :lean(wobble.lean.side))
+    :pruned(obstacle, lost) => lost.size > 0
+      and lost == newly_lost(before, remains(before, obstacle), before.size)
+      and is_over_wheels(remains(before, obstacle))
+      and is_grown(remains(before, obstacle), after, trial.sproutings, rules, :pruning(lost))
+    :cleared(obstacle) => is_unchanged
+      and every piece in before { piece.is_lost or not is_in_way(piece, obstacle) }
+    :went_round(obstacle) => is_unchanged and not is_over_wheels(remains(before, obstacle))
+  }
+}
+
+// It's the lean that such a bump gives this building, and it's toward the side with the weight.
+spec fn is_real_lean(building: Cathedral, wobble: Wobble) -> Bool {
+  wobble.bump.least <= wobble.size <= wobble.bump.most
+    and wobble.lean == street.lean_at(building.balance(), wobble.size)
+    and (wobble.lean.side == :west) == (excess(building.pieces) < 0)
+}
+
+// The numbers, below `end`, of the pieces that stood before and don't after.
+spec fn newly_lost(before: [Piece], after: [Piece], end: Int) -> [Int] {
+  range_list(0, end).filter(number => after[number].is_lost and not before[number].is_lost)
+}
+
+spec fn has_no_strays(pieces: [Piece], rules: [Rule]) -> Bool {
+  every number in cathedral.yard_pieces..pieces.size {
+    any rule in rules { rule.shoots.has(pieces[number].kind) }
+  }
 }

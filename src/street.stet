@@ -1,6 +1,6 @@
 // The street, and what its hazards do to a cathedral.
 import random { Rng }
-import ./cathedral { Balance, Cathedral, Obstacle, Overhead }
+import ./cathedral { Balance, Cathedral, Obstacle, Overhead, is_in_way }
 import ./piece { Side }
 
 // Each has a depth or a height, in centimetres, from `least` to `most`.
@@ -20,6 +20,8 @@ pub type Hazard = underfoot(Bump) | overhead(Overhead)
 // Returns the street's hazards in order. It starts with a pothole, and has three things overhead,
 // once there's been time to grow into them.
 pub fn lay_out(edit rng: Rng) -> List<Hazard> {
+  claim result.size == trial_count
+
   var hazards: List<Hazard> = [:underfoot(:pothole)]
   while hazards.size < trial_count {
     hazard = Hazard.underfoot(rng.choice(Bump.all) else panic("there are bumps"))
@@ -36,6 +38,9 @@ pub fn lay_out(edit rng: Rng) -> List<Hazard> {
 // The street is out to get the engineer: each obstacle is set just low enough to strike a fair
 // share of the pieces that it can. But it always clears the cathedral that left the yard.
 pub fn obstacle_for(overhead: Overhead, building: Cathedral, edit rng: Rng) -> Obstacle {
+  claim result.overhead == overhead
+  claim every piece in Cathedral.new().pieces { not is_in_way(piece, result) }
+
   lowest = Obstacle { overhead, clearance: Cathedral.new().height() + 50 }
   percent = if overhead == :bridge { rng.between(10, 17) } else { rng.between(22, 36) }
   tops =
