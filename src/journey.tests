@@ -1,6 +1,7 @@
 // These tests audit the record of a journey, against the physics in physics.tests.
+import ./books
 import ./physics { driven_under, is_standing, leans_by, list_of }
-import ./piece { Kind }
+import ./piece { Kind, Point, Shoot }
 import ./rules as rulebook
 
 fn audit_building(pieces: [Piece]) {
@@ -70,7 +71,16 @@ fn audit_event(trial: Trial) {
   expect trial.after.pieces[..before.size] == expected
 }
 
-fn audit(trials: [Trial], rules: [Rule]) {
+fn hazard_of(trial: Trial) -> street.Hazard {
+  match trial.event {
+    :wobbled(wobble) => :underfoot(wobble.bump)
+    :pruned(met, _) | :cleared(met) | :went_round(met) => :overhead(met.overhead)
+  }
+}
+
+fn audit(seed: Int, trials: [Trial], rules: [Rule]) {
+  var rng = random.new(seed)
+  expect trials.map(trial => hazard_of(trial)) == street.lay_out(edit rng)
   expect trials.size == street.trial_count
   for index, trial in trials {
     expect trial.number == index + 1
@@ -86,9 +96,9 @@ fn added(trial: Trial) -> List<Kind> {
 }
 
 test "the standard rules tell the story, and grow a thicket" {
-  rules = rulebook.standard()
-  trials = tow(each(1..=8), rules)
-  audit(trials, rules)
+  (seed, rules) = (each(1..=8), rulebook.standard())
+  trials = tow(seed, rules)
+  audit(seed, trials, rules)
   expect added(trials[0]) == [:buttress] and trials[0].after.pieces[2].is_rolling()
   expect trials[1].event is :wobbled(wobble) and wobble.lean.side == :east
   expect added(trials[1]) == [:spire]
@@ -115,8 +125,35 @@ test "anything can sprout from anything" {
 
 test "with no rules, nothing sprouts" {
   trials = tow(1, [])
-  audit(trials, [])
+  audit(1, trials, [])
   expect trials[13].after == Cathedral.new()
+  expect trials.count(trial => trial.event is :cleared(_)) == 3
+}
+
+test "a journey goes round the wires that would have toppled it, and carries on" {
+  rules = rulebook.parse(books.top_heavy)
+  trials = tow(2, rules)
+  audit(2, trials, rules)
+  expect trials[11].event == :went_round(Obstacle { overhead: :wires, clearance: 3520 })
+  expect trials[11].after == trials[11].before
+  expect trials[13].after.pieces.size > trials[11].after.pieces.size
+}
+
+test "it goes round whatever would take its only prop" (seed: Int, overhead: Overhead) {
+  spire = Shoot { kind: :spire, along: 50, reach: Point { x: 0, y: 2000 }, scale: 100 }
+  prop = Shoot {
+    kind: :buttress,
+    along: 0,
+    reach: Point { x: -20_000, y: -300 },
+    scale: 100,
+    leg: 800,
+  }
+
+  propped = Cathedral.new().with_shoots(0, [spire])?.with_shoots(2, [prop])
+  heavy = propped?.with_shoots(0, [Shoot { ..prop, leg: 100 }]) else panic("it fell")
+  var rng = random.new(seed)
+  trial = duck(6, heavy, overhead, rulebook.standard(), edit rng)
+  expect trial.event is :went_round(_) and trial.after == heavy and trial.sproutings.is_empty()
 }
 
 test "the seed decides the journey" {
@@ -147,5 +184,5 @@ test "edited rules pass the audit too" (seed: Int, first: Kind, edits: Edits) {
     rules.push(Rule { is_for_stump, from: from.kind, shoots: parts.map(part => part.kind) })
   }
 
-  audit(tow(seed, rules), rules)
+  audit(seed, tow(seed, rules), rules)
 }

@@ -1,5 +1,6 @@
 // A fact checker. It lists every sentence that would be true of a trial, from the buildings before
 // and after it, and each fact in the notes has to be on that list.
+import ./books
 import ./rules
 
 fn in_metres(centimetres: Int) -> Text {
@@ -113,6 +114,13 @@ test "a gargoyle is corrected, once" {
   notes = write(1, journey.tow(1, rules.standard()))
   expect notes.count(note => note.facts.has("Added gargoyle to correct previous gargoyle.")) == 1
   expect notes[14].text().ends_with("One more buttress should do.")
+}
+
+test "going round is owned up to on a real journey" {
+  trials = journey.tow(2, rules.parse(books.top_heavy))
+  check_facts(2, trials)
+  expect write(2, trials)[11].facts
+    == ["Tram wires at 35.2 m.", "That would have toppled it, so went round."]
 }
 
 test "going round is owned up to" {

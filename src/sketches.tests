@@ -1,3 +1,4 @@
+import ./books
 import ./journey
 import ./rules
 
@@ -14,4 +15,9 @@ test "a sketch leans the way that its note says, and shows what's new and what's
       expect (slope > 0.0) == (wobble.lean.side == :west)
     }
   }
+}
+
+test "a sketch of going round says so, and shows nothing new or lost" {
+  (shapes, caption) = scene(journey.tow(2, rules.parse(books.top_heavy))[11])
+  expect caption == "went round" and shapes.all(shape => shape.stroke == :ink)
 }
