@@ -28,6 +28,8 @@
 - A rule whose pieces can't all fit on one host is never used.
 - A buttress that's too high, or too near another wheel, keeps its wheel in the air. That wheel bears
   no weight.
+- A lone piece is "counterweight" only if it's on the raised side of the wheels' average position.
+  If it helps from the low side, by lying nearer to that than the centre of gravity, it's "ballast".
 - Each note ends with a remark, which is the engineer's mood and not a measurement.
 - A sketch leans by the true angle, but its bump is drawn larger than life.
 - The page lists at most 24 rules, and shortens long ones. All of them still apply.

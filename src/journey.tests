@@ -162,27 +162,8 @@ test "the seed decides the journey" {
   expect tow(5, rules) != tow(6, rules)
 }
 
-// With only four kinds, rules often feed one another.
-table Part | kind: Kind {
-  buttress | :buttress
-  spire    | :spire
-  arch     | :arch
-  gargoyle | :gargoyle
-}
-
-type Parts = List<Part> where 1 <= it.size <= 3
-type Edits = List<(Bool, Part, Parts)> where it.size <= 5
-
-test "edited rules pass the audit too" (seed: Int, first: Kind, edits: Edits) {
+test "edited rules pass the audit too" (seed: Int, first: Kind, edits: books.Edits) {
   set_time_limit(120s)
-  var rules: List<Rule> = [Rule { is_for_stump: false, from: :nave, shoots: [:buttress, :spire] }]
-  if first != :nave {
-    rules.push(Rule { is_for_stump: false, from: :tower, shoots: [first] })
-  }
-
-  for (is_for_stump, from, parts) in edits {
-    rules.push(Rule { is_for_stump, from: from.kind, shoots: parts.map(part => part.kind) })
-  }
-
+  rules = books.edited(first, edits)
   audit(seed, tow(seed, rules), rules)
 }

@@ -76,6 +76,13 @@ fn Engineer.single_out(edit self, trial: Trial) -> Text {
   "Added {count_kind(added.count(piece => piece.kind == commonest), commonest)}."
 }
 
+// A piece can help while it's on the low side of the wheels' middle, if it's nearer to that than
+// the centre of gravity is. But only one on the raised side is a counterweight.
+fn is_on_raised_side(before: Cathedral, piece: Piece) -> Bool {
+  balance = before.balance()
+  balance.heavy_side().sign() * (piece.centre().x * balance.wheels - balance.wheel_sum) < 0
+}
+
 // Describes a trial in which one rule was used once, and gave pieces of one kind.
 fn lone_sprouting(trial: Trial) -> Text {
   added = trial.added()
@@ -85,8 +92,10 @@ fn lone_sprouting(trial: Trial) -> Text {
     "{capitalised(host)} needed {what} of its own."
   } else if first.is_rolling() {
     "Added buttress, with small wheel."
-  } else {
+  } else if is_on_raised_side(trial.before, first) {
     "Added {what} to {host} as counterweight."
+  } else {
+    "Added {what} to {host} as ballast."
   }
 }
 

@@ -1,7 +1,10 @@
-// A fact checker. It lists every sentence that would be true of a trial, from the buildings before
-// and after it, and each fact in the notes has to be on that list.
+// A fact checker. It's given the street and the buildings before and after each trial, and never
+// the record of the event. It reads the measurements out of the note, and works out what they'd do.
 import ./books
+import ./cathedral { Overhead }
+import ./physics { driven_under, is_standing, leans_by, list_of, middle_of_wheels, wheels_of }
 import ./rules
+import ./street { Bump }
 
 fn in_metres(centimetres: Int) -> Text {
   "{((F64(centimetres) / 10.0).round() / 10.0).to_fixed(1)} m"
@@ -11,91 +14,145 @@ fn pieces_text(count: Int) -> Text {
   if count == 1 { "1 piece" } else { "{count} pieces" }
 }
 
-fn truths_of_piece(pieces: [Piece], piece: Piece) -> List<Text> {
-  (name, host) = (piece.kind.name, pieces[piece.host])
+fn standing_count(pieces: [Piece]) -> Int { pieces.count(piece => not piece.is_lost) }
+
+fn heavy_side(pieces: [Piece]) -> Str {
+  if list_of(pieces) < 0.0 { "west" } else { "east" }
+}
+
+fn number_in(fact: Str) -> F64 {
+  fact.words().filter_map(word => word.trim_suffix("°").to_float()).first() else panic("no number")
+}
+
+// A counterweight lies on the raised side of the wheels' middle, and doesn't rest on the road.
+fn is_counterweight(before: [Piece], piece: Piece) -> Bool {
+  arm = F64(piece.centre().x) - middle_of_wheels(before)
+  wheels_of([piece]).size == 4 and arm * list_of(before) < 0.0
+}
+
+// Ballast lies between the centre of gravity and the wheels' middle.
+fn is_ballast(before: [Piece], piece: Piece) -> Bool {
+  arm = F64(piece.centre().x) - middle_of_wheels(before)
+  wheels_of([piece]).size == 4 and 0.0 <= arm / list_of(before) < 1.0
+}
+
+fn truths_of_piece(before: [Piece], after: [Piece], piece: Piece) -> List<Text> {
+  (name, host) = (piece.kind.name, after[piece.host])
   wheel_height = piece.tip.y - piece.leg
   var truths = List<Text>()
   if name == host.kind.name { truths.push("added {name} to correct previous {name}.") }
-  truths.push("added {name} to the {host.kind.name} on the {pieces[host.host].kind.name}.")
-  if name == "buttress" and wheel_height == 0 {
-    truths += [
+  if is_counterweight(before, piece) {
+    truths.push("added {name} to {host.kind.name} as counterweight.")
+  }
+
+  if is_ballast(before, piece) { truths.push("added {name} to {host.kind.name} as ballast.") }
+
+  truths + match piece.kind {
+    :buttress if wheel_height == 0 => [
       "added buttress, with small wheel.",
       "added caster, on a {in_metres(piece.tip.y)} leg.",
     ]
-  } else {
-    truths.push("added {name} to {host.kind.name} as counterweight.")
-    if name == "buttress" {
-      truths.push("fitted a wheel {in_metres(wheel_height)} above the road.")
-    }
+    :buttress => ["fitted a wheel {in_metres(wheel_height)} above the road."]
+    :gargoyle => ["added gargoyle to the {host.kind.name} on the {after[host.host].kind.name}."]
+    :chapel => ["added chapel, {in_metres(piece.root.y)} up. no stairs."]
+    :rose => ["added rose window. no wall for it."]
+    :bell => ["hung a bell on the {host.kind.name}, for structural reasons."]
+    :nave | :tower | :spire | :arch | :pinnacle => []
   }
-
-  truths + [
-    "added {name}, {in_metres(piece.root.y)} up. no stairs.",
-    "added {name} window. no wall for it.",
-    "hung a {name} on the {host.kind.name}, for structural reasons.",
-  ]
 }
 
-fn truths_of_wobble(trial: Trial, wobble: Wobble, added: [Piece]) -> List<Text> {
-  was = if trial.before.balance().offset() < 0 { "west" } else { "east" }
-  now = if trial.after.balance().offset() < 0 { "west" } else { "east" }
-  var truths: List<Text> = [
-    "{wobble.bump.noun}, {wobble.size} cm.",
-    "leaned {(F64(wobble.lean.tenths) / 10.0).to_fixed(1)}° {was}.",
-    if was == now { "still heavy to the {now}." } else { "now heavy to the {now}." },
-    "{added.size} new pieces in all.",
-  ]
-  if added.is_empty() { truths.push("found nothing in the rules that helped.") }
+// Every sentence that would be true of what was added.
+fn truths_of_growth(before: [Piece], after: [Piece]) -> List<Text> {
+  added = after[before.size..]
+  var truths = List<Text>()
   for piece in added {
     name = piece.kind.name
     plural = if name.ends_with("s") or name.ends_with("ch") { "{name}es" } else { "{name}s" }
     alike = added.filter(other => other.kind == piece.kind)
     siblings = alike.count(other => other.host == piece.host)
     truths.push(if alike.size == 1 { "added {name}." } else { "added {alike.size} {plural}." })
-    truths.push("{trial.after.pieces[piece.host].kind.name} needed {siblings} {plural} of its own.")
-    truths += truths_of_piece(trial.after.pieces, piece)
+    truths.push("{after[piece.host].kind.name} needed {siblings} {plural} of its own.")
+    truths += truths_of_piece(before, after, piece)
   }
 
   truths
 }
 
-fn truths_of(trial: Trial) -> List<Text> {
-  added = trial.after.pieces[trial.before.pieces.size..]
-  gain = trial.after.standing().size - trial.before.standing().size
-  obstacle = match trial.event {
-    :wobbled(wobble) => return truths_of_wobble(trial, wobble, added)
-    :pruned(met, _) | :cleared(met) | :went_round(met) => met
+fn check_wobble(facts: [Text], bump: Bump, before: [Piece], after: [Piece]) {
+  size = number_in(facts[0]).to_int(bump.least, bump.most) else panic("no such bump is that size")
+  degrees = number_in(facts[1])
+  (was, now) = (heavy_side(before), heavy_side(after))
+  expect facts[..2] == ["{bump.noun}, {size} cm.", "leaned {degrees.to_fixed(1)}° {was}."]
+  expect leans_by(before, size, degrees)
+
+  added = after.size - before.size
+  if added == 0 {
+    expect facts[2..] == ["found nothing in the rules that helped."]
+    return
   }
 
-  name = if obstacle.overhead == :wires { "tram wires" } else { "low bridge" }
-  var truths: List<Text> = [
-    "{name} at {in_metres(obstacle.clearance)}.",
-    if added.size == gain { "lost nothing." } else { "lost {pieces_text(added.size - gain)}." },
-    if added.is_empty() { "nothing grew back." } else { "{added.size} grew back." },
+  expect truths_of_growth(before, after).has(facts[2])
+
+  // The total is left out only if that sentence has already counted them all.
+  heavy = "{if was == now { "still" } else { "now" }} heavy to the {now}."
+  if facts.size == 4 {
+    expect added == 1 or facts[2].contains(" needed {added} ")
+    expect facts[3] == heavy
+  } else {
+    expect facts[3..] == ["{added} new pieces in all.", heavy]
+  }
+}
+
+fn check_ducking(facts: [Text], overhead: Overhead, before: [Piece], after: [Piece]) {
+  clearance = (100.0 * number_in(facts[0])).round().to_int() else panic("finite")
+  name = if overhead == :wires { "tram wires" } else { "low bridge" }
+  expect facts[0] == "{name} at {in_metres(clearance)}."
+
+  rest = driven_under(before, Obstacle { overhead, clearance })
+  (lost, regrown) = (standing_count(before) - standing_count(rest), after.size - before.size)
+  if not is_standing(rest) {
+    expect facts[1..] == ["that would have toppled it, so went round."] and after == before
+  } else if lost == 0 {
+    expect facts[1..] == ["lost nothing."] and after == before
+  } else {
+    var expected: List<Text> = ["lost {pieces_text(lost)}."]
+    expected.push(if regrown == 0 { "nothing grew back." } else { "{regrown} grew back." })
+    if standing_count(after) > standing_count(before) { expected.push("bushier.") }
+    expect facts[1..] == expected and after[..before.size] == rest
+  }
+}
+
+fn check_verdict(facts: [Text], building: Cathedral) {
+  pieces = building.pieces
+  off_centre = (F64(building.balance().offset()).abs() / 10.0).round().to_int() else panic("finite")
+
+  // That's rounded twice: down to a millimetre, and then to the nearest centimetre.
+  expect (F64(off_centre) - list_of(pieces).abs()).abs() <= 0.6
+  expect facts == [
+    "{standing_count(pieces)} pieces on {wheels_of(pieces).size} wheels.",
+    "All attached.",
+    "Weight over wheels.",
+    "Bishop still aboard.",
+    "Only {off_centre.with_commas()} cm off centre.",
   ]
-  if gain > 0 { truths.push("bushier.") }
-  if trial.before.pruned(obstacle) is none {
-    truths.push("that would have toppled it, so went round.")
-  }
-
-  truths
 }
 
 fn check_facts(seed: Int, trials: [Trial]) {
   notes = write(seed, trials)
   expect notes.size == trials.size + 1
-  for index, trial in trials {
-    expect notes[index].heading == "Trial {index + 1}." and notes[index].facts.size >= 2
-    truths = truths_of(trial)
-    expect notes[index].facts.filter(fact => not truths.has(fact.lower_ascii())) == []
+
+  var rng = random.new(seed)
+  for index, hazard in street.lay_out(edit rng) {
+    expect notes[index].heading == "Trial {index + 1}."
+    facts = notes[index].facts.map(fact => fact.lower_ascii())
+    (before, after) = (trials[index].before.pieces, trials[index].after.pieces)
+    match hazard {
+      :underfoot(bump) => check_wobble(facts, bump, before, after)
+      :overhead(overhead) => check_ducking(facts, overhead, before, after)
+    }
   }
 
-  last = trials[trials.size - 1].after
-  standing = last.pieces.filter(piece => not piece.is_lost)
-  wheels = 4 + standing.count(piece => piece.kind == :buttress and piece.tip.y == piece.leg)
-  off_centre = (F64(last.balance().offset()).abs() / 10.0).round().to_int() else panic("finite")
-  expect notes[trials.size].facts[0] == "{standing.size} pieces on {wheels} wheels."
-  expect notes[trials.size].facts[4] == "Only {off_centre.with_commas()} cm off centre."
+  check_verdict(notes[trials.size].facts, trials[trials.size - 1].after)
 }
 
 test "the notes tell the truth" {
@@ -108,6 +165,23 @@ test "the notes tell the truth" {
     "tower -> gargoyle\ngargoyle -> gargoyle gargoyle\ncut gargoyle -> rose",
   )
   check_facts(seed, journey.tow(seed, rules.parse(book)))
+}
+
+// With one rule, most of the early notes are about a single piece.
+test "the notes tell the truth about each kind of piece" {
+  (seed, kind) = (each(1..=4), each(Kind.all[1..]))
+  check_facts(seed, journey.tow(seed, rules.parse("nave -> {kind.name}")))
+}
+
+test "the notes tell the truth about edited rules" (seed: Int, first: Kind, edits: books.Edits) {
+  set_time_limit(120s)
+  check_facts(seed, journey.tow(seed, books.edited(first, edits)))
+}
+
+test "a piece on the low side isn't called a counterweight" {
+  trials = journey.tow(1, rules.parse("nave -> spire"))
+  expect list_of(trials[0].before.pieces) < F64(trials[0].added()[0].centre().x) < 0.0
+  expect write(1, trials)[0].facts[2] == "Added spire to nave as ballast."
 }
 
 test "a gargoyle is corrected, once" {
