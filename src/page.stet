@@ -15,6 +15,8 @@ import ./stains
 import ./vec { bounds, vec }
 
 const title = "Removal of one cathedral, by road"
+const sketch_area = bounds(125.0, 130.0, 1630.0, 420.0)
+const figure_area = bounds(150.0, 590.0, 1580.0, 1190.0)
 
 fn draw_heading(edit sheet: Sheet, seed: Int) {
   hand = Hand { size: 54.0 }
@@ -38,14 +40,13 @@ fn spill_tea(edit sheet: Sheet) {
   stains.blot(edit sheet, vec(1715.0, 1890.0 + sheet.shake(25.0)), 16.0)
 }
 
-pub fn render(seed: Int, book: [Rule], trials: [Trial]) -> Text {
+pub fn render(seed: Int, book: [Rule], trials: [Trial]) -> Text uses nothing {
   var sheet = Sheet(random.stream(seed, 1))
   paper.lay(edit sheet)
   spill_tea(edit sheet)
   draw_heading(edit sheet, seed)
-  sketches.draw(edit sheet, trials, bounds(125.0, 130.0, 1630.0, 420.0))
-  view =
-    figure.draw(edit sheet, trials[trials.size - 1].after, bounds(150.0, 590.0, 1580.0, 1190.0))
+  sketches.draw(edit sheet, trials, sketch_area)
+  view = figure.draw(edit sheet, trials[trials.size - 1].after, figure_area)
   footer.draw_rules(edit sheet, book, trials, vec(135.0, 1866.0))
   footer.draw_bishop(edit sheet, view, vec(1370.0, 1935.0))
   commentary.draw(edit sheet, notes.write(seed, trials), bounds(1790.0, 55.0, 565.0, 1935.0))

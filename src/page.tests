@@ -1,4 +1,6 @@
 import ./journey
+import ./piece { Kind }
+import ./reading { labels_in, marks_in }
 import ./rules
 
 // Everything that's written on the page, in the order that it was written.
@@ -15,4 +17,39 @@ test "the page carries the notes word for word, and the same seed gives the same
   expect writing(svg).ends_with(notes.write(seed, trials).map(note => note.text()).join(" "))
   expect not svg.contains("NaN") and not svg.contains("inf")
   expect svg == render(seed, book, journey.tow(seed, book))
+}
+
+// Their own tests say what the sketches and the large drawing show. A shaky hand moves no corner.
+test "the page carries the sketches and the finished building, and nothing runs off it" {
+  book = rules.standard()
+  trials = journey.tow(4, book)
+  var sheet = Sheet(random.new(0))
+  sketches.draw(edit sheet, trials, sketch_area)
+  _ = figure.draw(edit sheet, trials[13].after, figure_area)
+  (drawings, svg) = (sheet.html().xml(), render(4, book, trials))
+
+  (wanted, marks) = (marks_in(drawings), marks_in(svg))
+  start = marks.find(wanted[0]) else panic("the first sketch is missing")
+  expect marks[start..start + wanted.size] == wanted
+  expect writing(svg).contains(writing(drawings))
+
+  whole = bounds(0.0, 0.0, F64(paper.width), F64(paper.height))
+  expect marks.all(mark => mark.corners.all(corner => whole.has(corner)))
+  expect labels_in(svg).all(label => whole.has(label.1))
+}
+
+test "the page lists each rule, with how many times it gave its pieces" {
+  book = rules.standard()
+  trials = journey.tow(4, book)
+  labels = labels_in(render(4, book, trials)).map(label => label.0)
+  heading = labels.find("Rules, and times used") else panic("the rules are missing")
+  var given = List<Kind>()
+  for index, rule in book {
+    (text, some(times)) = labels[heading + 1 + index].cut_text(" ×") else panic("there's no count")
+    expect text == rule.text()
+    for _ in 0..(times.to_int() else panic("not a number")) { given += rule.shoots }
+  }
+
+  built = trials[13].after.pieces[2..].map(piece => piece.kind)
+  expect given.sorted_by(kind => Int(kind)) == built.sorted_by(kind => Int(kind))
 }

@@ -1,0 +1,69 @@
+// Reads a drawing back from its SVG, so that tests judge what's really on the page.
+import ./ink { Colour, Shape, View }
+import ./vec { Vec, vec }
+
+// One stroke of the pen. Only its corners are kept, and not the bow that the hand puts in a line.
+pub data Mark { corners: List<Vec>, fill: Text, stroke: Text }
+
+fn attribute(tag: Str, name: Str) -> Text {
+  (_, some(rest)) = tag.cut_text(" {name}=") else panic("a path has no such attribute")
+  "{rest[1..].cut(if rest.starts_with("'") { '\'' } else { '"' }).0}"
+}
+
+// Each command of a path ends with the point that it goes to.
+fn corners_of(path: Str) -> List<Vec> {
+  path[1..].replace("Q", "L").split('L').map(command => {
+    numbers = command.words().map(word => word.to_float() else panic("not a number"))
+    vec(numbers[numbers.size - 2], numbers[numbers.size - 1])
+  })
+}
+
+// Everything that the pen drew, back to front. That leaves out handwriting, the grid and the tea.
+pub fn marks_in(svg: Str) -> List<Mark> {
+  var marks = List<Mark>()
+  for tag in svg.lines() {
+    if tag.starts_with("<path d=")
+        and tag.contains(" fill=")
+        and tag.contains(" stroke=")
+        and not tag.contains("opacity") {
+      corners = corners_of(attribute(tag, "d"))
+      marks.push(Mark { corners, fill: attribute(tag, "fill"), stroke: attribute(tag, "stroke") })
+    }
+  }
+
+  marks
+}
+
+// Everything that's written, in the order that it was written, and where each line starts.
+pub fn labels_in(svg: Str) -> List<(Text, Vec)> {
+  svg.lines().filter(tag => tag.contains(" aria-label=")).map(tag => {
+    (
+      attribute(tag, "aria-label").replace("&gt;", ">").replace("&#39;", "'"),
+      corners_of(attribute(tag, "d").cut('S').0)[0],
+    )
+  })
+}
+
+// Where a point in the street belongs on the page: east is right, and up is up.
+pub fn on_page(view: View, point: Vec) -> Vec {
+  vec(view.origin.x + view.scale * point.x, view.origin.y - view.scale * point.y)
+}
+
+// The SVG rounds each coordinate to a tenth.
+pub fn is_at(corner: Vec, point: Vec) -> Bool { corner.minus(point).length() < 0.08 }
+
+pub fn Mark.is_in(self, fill: Colour, stroke: Colour) -> Bool {
+  @fill == fill.code and @stroke == stroke.code
+}
+
+// Whether this is that shape from the street, in its place and its colours.
+pub fn Mark.shows(self, shape: Shape, view: View) -> Bool {
+  points = shape.points + if shape.is_closed { shape.points[..1] } else { shape.points[..0] }
+  if @corners.size != points.size { return false }
+  for index, point in points {
+    if not is_at(@corners[index], on_page(view, point)) { return false }
+  }
+
+  @stroke == shape.stroke.code
+    and @fill == if shape.is_shaded { shape.fill.shaded_code } else { shape.fill.code }
+}
