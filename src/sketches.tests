@@ -1,6 +1,9 @@
+import random
 import ./books
 import ./journey
+import ./reading
 import ./rules
+import ./vec { Vec }
 
 test "a sketch leans the way that its note says, and shows what's new and what's lost" {
   for trial in journey.tow(2, rules.standard()) {
@@ -20,4 +23,53 @@ test "a sketch leans the way that its note says, and shows what's new and what's
 test "a sketch of going round says so, and shows nothing new or lost" {
   (shapes, caption) = scene(journey.tow(2, rules.parse(books.top_heavy))[11])
   expect caption == "went round" and shapes.all(shape => shape.stroke == :ink)
+}
+
+test "a sketch has each piece once: red if it's new, pencil if it was just lost, or else ink" {
+  for trial in journey.tow(2, rules.standard()) {
+    var expected = List<(Colour, List<Vec>)>()
+    for number, piece in reverse trial.after.pieces {
+      was = trial.before.pieces.get(number)
+      if was is some(earlier) and earlier.is_lost { continue }
+      colour: Colour = if was is none { :red_ink } else if piece.is_lost { :pencil } else { :ink }
+      outlines = masonry.shapes(piece, number).filter(shape => not shape.is_fine)
+      expected += outlines.map(shape => (colour, shape.points))
+    }
+
+    drawn = building(trial).map(shape => (shape.stroke, shape.points))
+    expect drawn == expected.sorted_by(outline => outline.0 != :pencil)
+  }
+}
+
+test "an obstacle is drawn across the whole building, at the height in its caption" {
+  for trial in journey.tow(2, each(rules.standard(), [])) {
+    obstacle = match trial.event {
+      :pruned(met, _) | :cleared(met) => met
+      :wobbled(_) | :went_round(_) => continue
+    }
+
+    (shapes, caption) = scene(trial)
+    (stonework, height) = (building(trial), F64(obstacle.clearance))
+    expect caption == "{obstacle.overhead.name}, {(height / 100.0).to_fixed(1)} m"
+    expect shapes.last_items(stonework.size) == stonework
+
+    width = ink.extent(stonework)
+    spans = shapes
+      .map(shape => ink.extent([shape]))
+      .filter(span => span.low.x < width.low.x and span.high.x > width.high.x)
+    expect spans.map(span => span.low.y).min_by(y => y) == height
+  }
+}
+
+test "every trial is drawn, in order, with its number and its caption" {
+  (trials, area) = (journey.tow(2, rules.standard()), bounds(0.0, 0.0, 1630.0, 420.0))
+  var sheet = Sheet(random.new(1))
+  draw(edit sheet, trials, area)
+  svg = sheet.html().xml()
+  expect reading.labels_in(svg).map(label => label.0)
+    == trials.flat_map(trial => ["{trial.number}", scene(trial).1])
+
+  // Only new stonework is washed in pink.
+  expect reading.marks_in(svg).count(mark => mark.is_in(:blush, :red_ink))
+    == trials.sum(trial => building(trial).count(shape => shape.fill == :blush))
 }
