@@ -110,10 +110,17 @@ fn propose(building: Cathedral, rules: [Rule], bud: Bud, edit rng: Rng) -> Propo
 
   if room < bud.least_room { return none }
 
+  score = room + 600.0 * rng.float() + appeal(grown.pieces, first)
+
+  // A leg that was kept short for want of space may still happen to end exactly on the road.
+  for piece in grown.pieces[first..] {
+    if piece.is_rolling() and not shoots.has_road_space(building, piece.tip.x) { return none }
+  }
+
   Proposal {
     building: grown,
     sprouting: Sprouting { rule: bud.rule, site: bud.site, first },
-    score: room + 600.0 * rng.float() + appeal(grown.pieces, first),
+    score,
   }
 }
 

@@ -12,6 +12,11 @@ fn audit_building(pieces: [Piece]) {
     expect host.kind.bears_from <= piece.along <= host.kind.bears_to
     expect piece.tip.y - piece.leg >= 0
   }
+
+  // No caster runs into another, or into the trailers.
+  wheels = physics.wheels_of(pieces)
+  expect wheels.count(x => x.abs() <= 1500.0) == 4
+  for index in 1..wheels.size { expect wheels[index] - wheels[index - 1] >= 330.0 }
 }
 
 // Every new piece belongs to one sprouting, which follows its rule and answers the trial's event.
@@ -154,6 +159,22 @@ test "it goes round whatever would take its only prop" (seed: Int, overhead: Ove
   var rng = random.new(seed)
   trial = duck(6, heavy, overhead, rulebook.standard(), edit rng)
   expect trial.event is :went_round(_) and trial.after == heavy and trial.sproutings.is_empty()
+}
+
+test "a buttress that hangs low doesn't put a wheel among the trailers" {
+  rules = rulebook.parse("""
+    nave -> spire spire
+    spire -> rose chapel arch
+    spire -> buttress buttress
+    rose -> buttress
+    tower -> spire buttress spire
+    cut buttress -> rose rose chapel
+    cut rose -> buttress gargoyle buttress
+    cut spire -> buttress
+    buttress -> gargoyle buttress buttress
+    buttress -> buttress rose
+    """)
+  audit(15, tow(15, rules), rules)
 }
 
 test "the seed decides the journey" {

@@ -102,9 +102,14 @@ fn bearing(kind: Kind, root: Point, side: Side, is_from_flank: Bool, edit rng: R
 fn leg_from(building: Cathedral, tip: Point, scale: Int, edit rng: Rng) -> Size {
   balance = building.balance()
   is_outermost = tip.x < balance.west_wheel or tip.x > balance.east_wheel
-  has_space = tip.x.abs() > 1500 and has_wheel_space(building.pieces, tip.x)
+  has_space = has_road_space(building, tip.x)
   can_reach = tip.y <= if is_outermost or rng.chance(0.4) { longest_leg } else { longest_leg / 2 }
   if has_space and can_reach and tip.y > 0 { tip.y } else { short_leg * scale / 100 }
+}
+
+// Whether a new wheel at `x` would be clear of the trailers and the other casters.
+pub fn has_road_space(building: Cathedral, x: Int) -> Bool {
+  x.abs() > 1500 and has_wheel_space(building.pieces, x)
 }
 
 fn has_wheel_space(pieces: [Piece], x: Int) -> Bool {
