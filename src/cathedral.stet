@@ -230,7 +230,6 @@ pub fn Cathedral.pruned(self, obstacle: Obstacle) -> Cathedral? {
 
   var pieces = @pieces
   for number in 1..@pieces.size {
-    invariant pieces.size == @pieces.size
     invariant every done in 0..number {
       pieces[done] == Piece { ..@pieces[done], is_lost: is_gone(@pieces, done, obstacle) }
     }

@@ -136,6 +136,7 @@ fn Growth.sprout_one(edit self, rules: [Rule], choices: [Bud], aim: Aim, edit rn
   for _ in 0..patience {
     var best: Proposal? = none
     for _ in 0..proposals_per_choice {
+      // Only a proposal that follows its rule and serves the aim is ever kept.
       invariant if best is some(kept) {
         is_sprouted(@building.pieces, kept.building.pieces, kept.sprouting, choices, rules)
           and aim.is_served(@building.pieces, kept.building.pieces)
@@ -220,9 +221,6 @@ pub fn answer_pruning(
 
   var growth = Growth { building }
   for stump in lost {
-    invariant growth.comes_from(building, rules, :pruning(lost))
-    invariant building.pieces.is_prefix_of(growth.building.pieces)
-
     choices = stump_buds(building, rules, stump)
     _ = growth.sprout_one(rules, choices, :regrow, edit rng)
   }

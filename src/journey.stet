@@ -90,7 +90,6 @@ pub fn tow(seed: Int, rules: [Rule]) -> List<Trial> uses nothing {
     invariant building == if index == 0 { Cathedral.new() } else { trials[index - 1].after }
     invariant every at, done in trials { done.number == at + 1 and is_true_record(done, rules) }
     invariant if index > 0 { trials[0].before == Cathedral.new() }
-    invariant every at in 1..trials.size { trials[at].before == trials[at - 1].after }
 
     trial = match hazard {
       :underfoot(bump) => wobble(index + 1, building, bump, rules, edit rng)

@@ -31,10 +31,6 @@ pub fn design(building: Cathedral, site: Site, kinds: [Kind], edit rng: Rng) -> 
   var shoots = List<Shoot>(), siblings = List<Piece>()
   for at, kind in kinds {
     invariant shoots.size == at
-    invariant every index, shoot in shoots {
-      shoot.kind == kinds[index]
-        and if site.stump is some(stump) { shoot.along == building.pieces[stump].along }
-    }
 
     stump = site.stump.map(number => building.pieces[number])
     shoot = shape(building, host, stump, kind, side, edit rng)

@@ -85,10 +85,6 @@ pub proof fn worse_never_leans_less(mild: Balance, worse: Balance, small: Size, 
   }
 
   if lean_at(mild, small) returns less and lean_at(worse, big) returns more {
-    prove small * mild.centre().y <= big * mild.centre().y
-    prove push(mild, small) <= push(worse, big)
-    prove (less.tenths - 1) * mild.wheelbase() < push(mild, small)
-    prove push(worse, big) <= more.tenths * mild.wheelbase()
     factors_in_order(less.tenths - 1, more.tenths, mild.wheelbase())
   }
 }

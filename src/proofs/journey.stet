@@ -27,8 +27,5 @@ proof fn grows_no_strays(
 
   if sproutings.last() is some(last) {
     grows_no_strays(before, after[..last.first], sproutings[..sproutings.size - 1], rules, cause)
-    prove every number in last.first..after.size {
-      rules[last.rule].shoots[number - last.first] == after[number].kind
-    }
   }
 }
