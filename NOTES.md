@@ -3,7 +3,8 @@
 ## Open questions about the spec
 - The spec doesn't say what a lean is. Here the cathedral is seen from the side, with west on the
   left, and any bump tips it toward the side where its weight lies, measured from the average
-  position of the wheels that touch the road.
+  position of the wheels that touch the road. A building that's exactly level counts as heavy to the
+  east.
 - Edited rules may offer nothing that helps. Then nothing sprouts and the note says so, since a
   branch that came from no rule would be worse than a dull page.
 - A pruning could take away so much counterweight that the building would fall. Then the convoy
@@ -30,6 +31,7 @@
   no weight.
 - A lone piece is "counterweight" only if it's on the raised side of the wheels' average position.
   If it helps from the low side, by lying nearer to that than the centre of gravity, it's "ballast".
+- "Added gargoyle to correct previous gargoyle" means that it grew on one, in answer to a lean.
 - Each note ends with a remark, which is the engineer's mood and not a measurement.
 - A sketch leans by the true angle, but its bump is drawn larger than life.
 - The page lists at most 24 rules, and shortens long ones. All of them still apply.

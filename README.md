@@ -27,21 +27,41 @@ It exits with 2 for a mistake in the options or the rules, and 1 if it can't wri
 
 ## What's proved
 
-For any seed and rules, at every stage of the journey:
+For any seed and rules, at every stage of the journey, provided that the program doesn't crash:
 
 - There's a wheel on the road to each side of the centre of gravity. That's checked on every change,
-  and a change that would topple the building isn't made. The proof is that the check is right and
-  can't be skipped, given each piece's weight and which wheels reach the road, which are only tested.
+  and a change that would topple the building isn't made. The proof is that the check can't be
+  skipped, and that it refuses exactly the changes that would topple it.
 - Every standing piece starts on the centre line of an older standing piece, and so back to the nave,
   which is never lost.
-- A pruning removes exactly the pieces that were struck and those that they carried, and moves
-  nothing. Which pieces a bridge or a wire strikes is only tested.
+- Every new piece comes from one of the rules, on a piece or a stump of the kind that the rule names.
+  Nothing else is added, and what's already built never moves.
+- After a bump, the building leans toward its weight, and each use of a rule shifts the balance the
+  other way. That's checked for each proposal, and the proof is that the check is right and can't be
+  skipped. The angle follows the formula in src/street.stet, by which a bigger bump, or weight
+  further off centre, never gives a smaller lean if all else is equal.
+- A pruning removes exactly the pieces whose centre lines are in the way, and those that they
+  carried. What grows back comes from those stumps, or from that same regrowth.
+- The journey's record has it going round an obstacle only if the pruning would have toppled it, and
+  clearing one only if nothing was in the way. No obstacle touches the cathedral that left the yard.
+
+The compiler also checks that the journey and the page can't use a clock, a file or any randomness
+but the seed's.
+
+The proofs stop at the journey's record, so they say nothing of the words or the drawings. They take
+on trust what each piece weighs, where that weight acts, and which wheels reach the road.
 
 ## What's only tested
 
-- Every new piece comes from a rule, and either works against the lean just measured or regrows from
-  a pruning. The tests work out the balance again for themselves.
-- Each fact in the notes matches the buildings before and after its trial, and is on the page.
-- With the standard rules, a pruning comes back bushier.
+- Those three figures, against sums done by hand, and the offset, height and wheelbase that go into
+  a lean's angle, against a separate calculation from the pieces.
+- The rules file is read as it's written.
+- Anything grows at all. With the standard rules it's a thicket, and a pruning comes back bushier.
+- Each trial meets the street's hazard, and every bump gives some lean.
+- Casters keep clear of the trailers and of each other.
+- Each fact in the notes matches the street and the buildings before and after its trial, and is on
+  the page. So does the count beside each rule.
+- The large drawing, read back from its SVG, has every standing piece and no lost one. Its centre of
+  gravity, span of wheels, weight and callouts are the building's. Each sketch shows its own trial.
 - As drawn, each joint is inside both of its pieces, and rolling wheels touch the road.
-- The same seed and rules give the same page.
+- The same seed and rules give the same page, byte for byte, on one machine.
