@@ -37,8 +37,8 @@ For any seed and rules, at every stage of the journey, provided that the program
 - Every new piece comes from one of the rules, on a piece or a stump of the kind that the rule names.
   Nothing else is added, and what's already built never moves.
 - After a bump, the building leans toward its weight, and each use of a rule shifts the balance the
-  other way. That's checked for each proposal, and the proof is that the check is right and can't be
-  skipped. The angle follows the formula in src/street.stet, by which a bigger bump, or weight
+  other way. That's checked for each proposal, and the proof is that none can be built without
+  doing so. The angle follows the formula in src/street.stet, by which a bigger bump, or weight
   further off centre, never gives a smaller lean if all else is equal.
 - A pruning removes exactly the pieces whose centre lines are in the way, and those that they
   carried. What grows back comes from those stumps, or from that same regrowth.
