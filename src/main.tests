@@ -42,3 +42,11 @@ test "bad input and lost output each have their message and exit code" with scen
     expect run_command("--rules few --out no/folder.svg").exit_code == 1
   })
 }
+
+test "--print-rules doesn't put the standard rules over my own" with scenarios {
+  with_tool(() => {
+    refused = run_command("--print-rules --rules few --out few")
+    expect read_file("few") == "nave -> bell\n"
+    expect refused.exit_code == 2
+  })
+}
