@@ -42,6 +42,14 @@ fn compose(options: Options) -> Text {
 }
 
 fn run(options: Options) {
+  // Whatever else the options ask for, nothing is written over the user's rules.
+  claim never uses files except [io.read_text, io.is_same_file, io.save_or_print]
+  claim before io.save_or_print(saved, _) {
+    if options.rules is some(file) and saved is some(out) {
+      last io.is_same_file(file.path(), out) returned false
+    }
+  }
+
   text = compose(options)
   io.save_or_print(options.out?.path(), add => add(text)) catch e {
     fail Failure.lost_output("{e}")
