@@ -22,11 +22,6 @@ type Failure = bad_input(Text) | lost_output(Text)
 fn read_rules(options: Options) -> List<rules.Rule> {
   file = options.rules else return rules.standard()
   text = io.read_text(file.path()) catch e { fail Failure.bad_input("{e}") }
-  if options.out is some(out) {
-    is_same = io.is_same_file(file.path(), out.path()) catch e { fail Failure.lost_output("{e}") }
-    if is_same { fail Failure.bad_input("--out would overwrite the rules") }
-  }
-
   rules.parse(text) catch e { fail Failure.bad_input("{file.text()}: {e.message()}") }
 }
 
@@ -51,6 +46,11 @@ fn run(options: Options) {
   }
 
   text = compose(options)
+  if options.rules is some(file) and options.out is some(out) {
+    is_same = io.is_same_file(file.path(), out.path()) catch e { fail Failure.lost_output("{e}") }
+    if is_same { fail Failure.bad_input("--out would overwrite the rules") }
+  }
+
   io.save_or_print(options.out?.path(), add => add(text)) catch e {
     fail Failure.lost_output("{e}")
   }
