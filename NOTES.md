@@ -26,6 +26,9 @@
   gargoyles. Regrowth starts after the obstacle, so it may be taller.
 - One use of a rule is judged as a whole: its pieces together have to work against the lean. The
   engineer keeps going past level, which causes the next wobble.
+- "Found nothing in the rules that helped" means that every rule was tried on every piece that it
+  applies to, in 360 random shapes, and none both had room and helped. A rarer shape may still turn
+  up in a later trial.
 - A rule whose pieces can't all fit on one host is never used.
 - A buttress that's too high, or too near another wheel, keeps its wheel in the air. That wheel bears
   no weight.

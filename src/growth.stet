@@ -158,7 +158,26 @@ fn Growth.sprout_one(edit self, rules: [Rule], choices: [Bud], aim: Aim, edit rn
   false
 }
 
-// Sprouts until there are `wanted` new pieces, or nothing more will help. Each sprouting works
+// Tries each bud in turn until one grows, since `sprout_one` can miss a few good ones among many.
+// It has its own random numbers, so what it finds depends only on the building and the rules.
+fn Growth.sprout_anywhere(edit self, rules: [Rule], choices: [Bud], aim: Aim) -> Bool {
+  proved require all_apply(choices, @building.pieces, rules)
+  claim if not result { self == old self }
+  claim if result {
+    is_step(old self, self, choices, rules)
+      and aim.is_served((old @building).pieces, @building.pieces)
+  }
+
+  var rng = random.new(1)
+  for bud in choices {
+    is_repeated_line = rules.find(rules[bud.rule]) != bud.rule
+    if not is_repeated_line and @sprout_one(rules, [bud], aim, edit rng) { return true }
+  }
+
+  false
+}
+
+// Sprouts until there are `wanted` new pieces, or it finds no more that help. Each sprouting works
 // against the lean. The rule numbered `favourite` is tried before the others.
 pub fn answer_lean(
   building: Cathedral,
@@ -181,7 +200,11 @@ pub fn answer_lean(
     invariant growth.comes_from(building, rules, :lean(low_side))
 
     choices = buds(growth.building, rules, 0)
-    if not growth.sprout_one(rules, choices, :correct(low_side, zeal), edit rng) { break }
+    if growth.sprout_one(rules, choices, :correct(low_side, zeal), edit rng) { continue }
+    if not growth.sproutings.is_empty() { break }
+
+    // The notes are about to blame the rules, so look everywhere, and take anything that helps.
+    if not growth.sprout_anywhere(rules, choices, :correct(low_side, none)) { break }
   }
 
   growth
