@@ -35,3 +35,7 @@ test "no text crashes the parser" (text: Text) {
     return
   }
 }
+
+test "a comment doesn't swallow a file whose lines end in a bare CR" {
+  expect parse(standard_text.replace("\n", "\r")) == standard()
+}
