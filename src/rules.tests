@@ -39,3 +39,26 @@ test "no text crashes the parser" (text: Text) {
 test "a comment doesn't swallow a file whose lines end in a bare CR" {
   expect parse(standard_text.replace("\n", "\r")) == standard()
 }
+
+table LineEnd | text: Str {
+  unix        | "\n"
+  windows     | "\r\n"
+  classic_mac | "\r"
+}
+
+test "every line is read and counted, however it ends" (lines: List<(Kind?, Bool, LineEnd)>) {
+  var text = "", book = List<Rule>()
+  for (host, has_comment, end) in lines {
+    if host is some(from) {
+      book.push(Rule { is_for_stump: false, from, shoots: [:bell] })
+      text.add("{from.name} -> bell")
+    }
+
+    // The space keeps one line's CR apart from the next line's LF.
+    text.add(if has_comment { " # rose -> rose" } else { " " })
+    text.add(end.text)
+  }
+
+  expect parse(text) == book
+  expect parse(text + "minaret") fails BadRule { line_number: lines.size + 1, mistake: :no_arrow }
+}
