@@ -47,10 +47,11 @@ fn parse_rule(line: Str) -> Rule {
   Rule { is_for_stump, from, shoots }
 }
 
-// Each line has one rule or none, and # starts a comment.
+// Each line has one rule or none, and # starts a comment. A line ends with LF, CR LF or CR.
 pub fn parse(text: Str) -> List<Rule> {
+  with_unix_ends = text.replace("\r\n", "\n").replace("\r", "\n")
   var rules = List<Rule>()
-  for index, line in text.trim_prefix("\u{feff}").lines() {
+  for index, line in with_unix_ends.trim_prefix("\u{feff}").lines() {
     (code, _) = line.cut('#')
     if code.is_blank() { continue }
     rules.push(parse_rule(code) catch mistake { fail BadRule { line_number: index + 1, mistake } })
