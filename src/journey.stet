@@ -36,6 +36,7 @@ fn pieces_wanted(number: Int, building: Cathedral) -> Int {
 
 fn wobble(number: Int, before: Cathedral, bump: Bump, rules: [Rule], edit rng: Rng) -> Trial {
   claim result.number == number and result.before == before and is_true_record(result, rules)
+  claim spares_the_yard(result.event)
 
   size = rng.between(bump.least, bump.most)
   lean = street.lean_at(before.balance(), size)
@@ -48,6 +49,7 @@ fn wobble(number: Int, before: Cathedral, bump: Bump, rules: [Rule], edit rng: R
 
 fn duck(number: Int, before: Cathedral, overhead: Overhead, rules: [Rule], edit rng: Rng) -> Trial {
   claim result.number == number and result.before == before and is_true_record(result, rules)
+  claim spares_the_yard(result.event)
 
   obstacle = street.obstacle_for(overhead, before, edit rng)
   unchanged = Trial { number, event: :cleared(obstacle), before, after: before, sproutings: [] }
@@ -75,6 +77,9 @@ fn duck(number: Int, before: Cathedral, overhead: Overhead, rules: [Rule], edit 
 pub fn tow(seed: Int, rules: [Rule]) -> List<Trial> uses nothing {
   claim result.size == street.trial_count
   claim every index, trial in result { trial.number == index + 1 and is_true_record(trial, rules) }
+
+  // No bridge or wire is low enough to touch the cathedral that left the yard.
+  claim every trial in result { spares_the_yard(trial.event) }
 
   // Nothing happens to the building between trials.
   claim result[0].before == Cathedral.new()
@@ -128,6 +133,17 @@ spec fn is_real_lean(building: Cathedral, wobble: Wobble) -> Bool {
   wobble.bump.least <= wobble.size <= wobble.bump.most
     and wobble.lean == street.lean_at(building.balance(), wobble.size)
     and (wobble.lean.side == :west) == (excess(building.pieces) < 0)
+}
+
+spec fn spares_the_yard(event: Event) -> Bool {
+  match event {
+    :wobbled(_) => true
+    :pruned(obstacle, _)
+      | :cleared(obstacle)
+      | :went_round(obstacle) => every piece in Cathedral.new().pieces {
+        not is_in_way(piece, obstacle)
+      }
+  }
 }
 
 // The numbers, below `end`, of the pieces that stood before and don't after.

@@ -24,6 +24,17 @@ test "it gives the notes as text" with scenarios {
   })
 }
 
+test "the picture and the notes are those of the seed and the rules that I gave" with scenarios {
+  (argument, seed) = each(("", 1), ("7", 7), ("-7", -7))
+  book = rules.parse("nave -> bell")
+  trials = journey.tow(seed, book)
+  with_tool(() => {
+    expect run_command("--rules few {argument}").stdout == page.render(seed, book, trials)
+    expect run_command("--notes --rules few {argument}").stdout.lines().map(line => "{line}")
+      == notes.write(seed, trials).map(note => note.text())
+  })
+}
+
 test "it hands over the standard rules to edit" with scenarios {
   with_tool(() => {
     expect run_command("--print-rules") == CommandResult { stdout: rules.standard_text }
