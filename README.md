@@ -8,7 +8,7 @@ notebook: fourteen small trials, one enormous stone thicket on casters, and the 
 
 Build it with `stet build`, which writes tmp/main.
 
-    tmp/main 9 --out page.svg     # any whole number is a seed; without --out, it prints
+    tmp/main 9 --out page.svg     # any 64-bit whole number is a seed; without --out, it prints
     tmp/main 9 --notes            # just the notes, as text
 
 To change what sprouts from what:
@@ -29,9 +29,9 @@ It exits with 2 for a mistake in the options or the rules, and 1 if it can't wri
 
 For any seed and rules, at every stage of the journey, provided that the program doesn't crash:
 
-- There's a wheel on the road to each side of the centre of gravity. That's checked on every change,
-  and a change that would topple the building isn't made. The proof is that the check can't be
-  skipped, and that it refuses exactly the changes that would topple it.
+- While the building stands level, there's a wheel on the road to each side of its centre of gravity.
+  That's checked on every change, and a change that would topple it isn't made. The proof is that
+  the check can't be skipped, and that it refuses exactly the changes that would topple it.
 - Every standing piece starts on the centre line of an older standing piece, and so back to the nave,
   which is never lost.
 - Every new piece comes from one of the rules, on a piece or a stump of the kind that the rule names.
@@ -45,18 +45,22 @@ For any seed and rules, at every stage of the journey, provided that the program
 - The journey's record has it going round an obstacle only if the pruning would have toppled it, and
   clearing one only if nothing was in the way. No obstacle touches the cathedral that left the yard.
 
+Whatever the options, nothing is saved to `--out` if it's the file that `--rules` names, as checked
+just before saving.
+
 The compiler also checks that the journey and the page can't use a clock, a file or any randomness
 but the seed's.
 
-The proofs stop at the journey's record, so they say nothing of the words or the drawings. They take
+The journey's proofs stop at its record, so they say nothing of the words or the drawings. They take
 on trust what each piece weighs, where that weight acts, and which wheels reach the road.
 
 ## What's only tested
 
 - Those three figures, against sums done by hand, and the offset, height and wheelbase that go into
   a lean's angle, against a separate calculation from the pieces.
-- The rules file is read as it's written.
+- The rules file is read as it's written, and the journey is that of your seed and rules.
 - Anything grows at all. With the standard rules it's a thicket, and a pruning comes back bushier.
+- A wobble goes unanswered only if no rule has a place where it would often fit and help.
 - Each trial meets the street's hazard, and every bump gives some lean.
 - Casters keep clear of the trailers and of each other.
 - Each fact in the notes matches the street and the buildings before and after its trial, and is on
