@@ -115,6 +115,20 @@ test "the standard rules tell the story, and grow a thicket" {
   expect prunings.all(trial => trial.after.standing().size > trial.before.standing().size)
 }
 
+// The sum changes if any piece moves. Street 878 opens oddly, and 2379 needs the full search.
+test "the standard rules keep giving each street the same building" {
+  (seed, count, sum) = each(
+    (1, 337, 3_259_243),
+    (17, 351, 5_218_070),
+    (878, 335, 7_695_504),
+    (2379, 222, 5_723_772),
+    (-7, 324, 8_102_461),
+  )
+  pieces = tow(seed, rulebook.standard())[13].after.pieces
+  expect pieces.size == count
+  expect pieces.sum(piece => 7 * piece.tip.x + 3 * piece.tip.y + piece.leg + piece.host) == sum
+}
+
 test "anything can sprout from the nave" {
   kind = each(Kind.all[1..])
   expect tow(1, rulebook.parse("nave -> {kind.name}"))[13].after.pieces.size > 2

@@ -211,3 +211,25 @@ test "going round is owned up to" {
   expect write(1, [trial])[0].facts
     == ["Tram wires at 30.0 m.", "That would have toppled it, so went round."]
 }
+
+test "street 664 keeps its notes, word for word" {
+  expected = """
+    Trial 1. Pothole, 27 cm. Leaned 8.2° west. Added buttress, with small wheel. Now heavy to the east. A simple matter.
+    Trial 2. Road hump, 15 cm. Leaned 2.8° east. Added spire to buttress as counterweight. Now heavy to the west. Quite usual.
+    Trial 3. Level crossing, 14 cm. Leaned 2.9° west. Spire needed 2 buttresses of its own. Now heavy to the east. This is normal.
+    Trial 4. Kerb, 16 cm. Leaned 6.0° east. Added 2 arches. 5 new pieces in all. Now heavy to the west. The principle is sound.
+    Trial 5. Open manhole, 20 cm. Leaned 1.3° west. Fitted a wheel 25.1 m above the road. 8 new pieces in all. Now heavy to the east. Checked my sums. They are lovely.
+    Trial 6. Road hump, 15 cm. Leaned 7.0° east. Added chapel, 23.1 m up. No stairs. 11 new pieces in all. Still heavy to the east. Told the Dean it is a style.
+    Trial 7. Low bridge at 44.8 m. Lost 5 pieces. 12 grew back. Bushier. Shall write to the council.
+    Trial 8. Pothole, 22 cm. Leaned 2.0° west. Hung a bell on the arch, for structural reasons. 18 new pieces in all. Now heavy to the east. Who surveyed this street?
+    Trial 9. Open manhole, 27 cm. Leaned 6.4° east. Added gargoyle to correct previous gargoyle. 25 new pieces in all. Now heavy to the west. Have stopped looking up.
+    Trial 10. Low bridge at 49.5 m. Lost 16 pieces. 29 grew back. Bushier. I did say duck.
+    Trial 11. Cobbles, 6 cm. Leaned 3.0° west. Added arch to correct previous arch. 41 new pieces in all. Still heavy to the west. There are pigeons in the calculations.
+    Trial 12. Tram wires at 54.1 m. Lost 34 pieces. 55 grew back. Bushier. STOP ENCOURAGING IT
+    Trial 13. Level crossing, 6 cm. Leaned 1.6° west. Added gargoyle to the gargoyle on the gargoyle. 65 new pieces in all. Now heavy to the east. NOBODY TOUCH ANYTHING
+    Trial 14. Kerb, 12 cm. Leaned 3.1° east. Added rose window. No wall for it. 91 new pieces in all. Now heavy to the west. NOBODY SNEEZE
+    Arrived. 311 pieces on 15 wheels. All attached. Weight over wheels. Bishop still aboard. Only 728 cm off centre. One more buttress should do.
+    """
+  expect write(664, journey.tow(664, rules.standard())).map(note => note.text()).join("\n")
+    == expected
+}
