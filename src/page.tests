@@ -53,3 +53,34 @@ test "the page lists each rule, with how many times it gave its pieces" {
   built = trials[13].after.pieces[2..].map(piece => piece.kind)
   expect given.sorted_by(kind => Int(kind)) == built.sorted_by(kind => Int(kind))
 }
+
+const thicket_with_a_cut_rule = """
+  nave -> buttress
+  buttress -> spire
+  spire -> buttress buttress
+  spire -> arch gargoyle
+  buttress -> tower
+  tower -> arch arch
+  tower -> buttress chapel
+  arch -> spire
+  arch -> buttress chapel
+  arch -> tower bell
+  arch -> arch rose
+  chapel -> pinnacle gargoyle
+  gargoyle -> gargoyle
+  cut spire -> chapel bell
+  """
+
+test "twin towers, and other pieces that crowd one joint, grow and are counted on the page" {
+  (seed, text, line) = each(
+    (1, "nave -> arch\narch -> tower tower", 1),
+    (2, "nave -> buttress\nbuttress -> chapel chapel\nchapel -> buttress", 1),
+    (3, "nave -> buttress\nbuttress -> spire spire spire\nspire -> buttress buttress", 1),
+    (4, "nave -> bell bell bell", 0),
+    (5, thicket_with_a_cut_rule, 13),
+  )
+  book = rules.parse(text)
+  labels = labels_in(render(seed, book, journey.tow(seed, book))).map(label => label.0)
+  entry = labels.first_where(label => label.starts_with("{book[line].text()} ×"))
+  expect entry is some(counted) and not counted.ends_with("×0")
+}
