@@ -1,9 +1,14 @@
 import random
 import ./books
+import ./cathedral { Obstacle }
+import ./ink { Shape }
 import ./journey
+import ./masonry
 import ./physics { list_of }
-import ./piece { Kind }
+import ./piece { Kind, Point, Shoot }
+import ./reading
 import ./rules as rulebook
+import ./vec { Bounds, Vec }
 
 // Of 40 shapes for this rule on this host, how many have room and shift the weight a millimetre or
 // more toward level.
@@ -53,4 +58,99 @@ test "a wobble is answered when a crowded thicket has only a few good places lef
   (seed, number) = each((2379, 13), (6736, 11), (10_527, 14))
   trial = journey.tow(seed, rulebook.standard())[number - 1]
   expect trial.event is :wobbled(_) and trial.added().size > 0
+}
+
+// Every list of one, two or three pieces that may follow an arrow.
+fn short_lists() -> List<List<Kind>> {
+  var lists = List<List<Kind>>()
+  for first in Kind.all[1..] {
+    lists.push([first])
+    for second in Kind.all[1..] {
+      lists.push([first, second])
+      for third in Kind.all[1..] { lists.push([first, second, third]) }
+    }
+  }
+
+  lists
+}
+
+// Returns a building whose last piece is of this kind, at the end of a long limb. Its place, its
+// size and its bearing are random.
+fn with_free_host(kind: Kind, edit rng: Rng) -> Cathedral {
+  reach = Point { x: rng.between(-1500, 2500), y: rng.between(3000, 6000) }
+  limb = Shoot { kind: :arch, along: 100, reach, scale: rng.between(62, 100) }
+  bare = Cathedral.new().with_shoots(1, [limb]) else panic("it fell")
+  book: List<Rule> = [Rule { is_for_stump: false, from: :arch, shoots: [kind] }]
+  proposal = propose(bare, book, buds(bare, book, 2)[0], edit rng) else panic("there's room")
+  proposal.building
+}
+
+// Returns a building with room for a rule that starts with `from`, and the number of that piece.
+fn free_site(is_for_stump: Bool, from: Kind, edit rng: Rng) -> (Cathedral, Size) {
+  if from == :nave { return (Cathedral.new(), 0) }
+  if not is_for_stump { return (with_free_host(from, edit rng), 3) }
+
+  host = rng.choice(Kind.all[1..]) else panic("there are kinds")
+  tall = Shoot { kind: from, along: host.bears_to, reach: Point { x: 0, y: 20_000 }, scale: 62 }
+  bridge = Obstacle { overhead: :bridge, clearance: 15_000 }
+  cut = with_free_host(host, edit rng).with_shoots(3, [tall])?.pruned(bridge) else panic("it fell")
+  (cut, 4)
+}
+
+fn outlines(piece: Piece) -> List<Shape> {
+  masonry.shapes(piece, 0).filter(shape => shape.fill != :bare and not shape.is_fine)
+}
+
+fn is_on(shapes: [Shape], point: Vec) -> Bool {
+  shapes.any(shape => reading.is_inside(shape.points, point))
+}
+
+fn grid_over(area: Bounds) -> List<Vec> {
+  step = area.size().times(1.0 / 11.0)
+  List.filled_by(11 * 11, at => {
+    area.low.plus(vec(step.x * (F64(at % 11) + 0.5), step.y * (F64(at / 11) + 0.5)))
+  })
+}
+
+// Whether a quarter of each new piece shows, as drawn, from behind its host and its elder siblings.
+fn can_be_made_out(proposal: Proposal) -> Bool {
+  pieces = proposal.building.pieces
+  var in_front = outlines(pieces[proposal.sprouting.site.host])
+  for piece in pieces[proposal.sprouting.first..] {
+    own = outlines(piece)
+    stone = grid_over(ink.extent(own)).filter(point => is_on(own, point))
+    seen = stone.count(point => not is_on(in_front, point))
+    if 4 * seen < stone.size { return false }
+    in_front += own
+  }
+
+  true
+}
+
+// It gets as many shapes as the engineer tries before saying that nothing helped.
+fn can_grow(rule: Rule, edit rng: Rng) -> Bool {
+  (building, number) = free_site(rule.is_for_stump, rule.from, edit rng)
+  choices = if rule.is_for_stump {
+    stump_buds(building, [rule], number)
+  } else {
+    buds(building, [rule], number)
+  }
+
+  for _ in 0..360 {
+    proposal = propose(building, [rule], choices[0], edit rng) else continue
+    if can_be_made_out(proposal) { return true }
+  }
+
+  false
+}
+
+test "every rule of up to three pieces can grow in free space, and each piece can be made out" {
+  set_time_limit(120s)
+  (is_for_stump, from) = (each(false, true), each(Kind.all))
+  if is_for_stump and from == :nave { return }
+
+  var rng = random.new(Int(from))
+  book = short_lists().map(shoots => Rule { is_for_stump, from, shoots })
+  expect book.size == 9 + 9 * 9 + 9 * 9 * 9
+  expect book.filter(rule => not can_grow(rule, edit rng)).map(rule => rule.text()).is_empty()
 }

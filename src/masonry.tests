@@ -1,21 +1,17 @@
 import ./cathedral { Cathedral }
 import ./journey
 import ./piece { Kind }
+import ./reading
 import ./rules
 
-// By counting the edges that a ray crosses. A point within 2 cm of an edge touches it.
+// A point within 2 cm of an edge touches it.
 fn touches(shape: Shape, point: Vec) -> Bool {
-  var is_inside = false
   for index, a in shape.points {
     b = shape.points[(index + 1) % shape.points.size]
     if point.distance_to_segment(a, b) < 2.0 { return true }
-    if (a.y > point.y) != (b.y > point.y)
-        and point.x < a.x + (b.x - a.x) * (point.y - a.y) / (b.y - a.y) {
-      is_inside = not is_inside
-    }
   }
 
-  is_inside
+  reading.is_inside(shape.points, point)
 }
 
 fn has_stone_at(piece: Piece, point: Vec) -> Bool {

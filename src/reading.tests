@@ -52,6 +52,20 @@ pub fn on_page(view: View, point: Vec) -> Vec {
 // The SVG rounds each coordinate to a tenth.
 pub fn is_at(corner: Vec, point: Vec) -> Bool { corner.minus(point).length() < 0.08 }
 
+// By counting the edges that a ray crosses.
+pub fn is_inside(outline: [Vec], point: Vec) -> Bool {
+  var crossings = 0
+  for index, a in outline {
+    b = outline[(index + 1) % outline.size]
+    if (a.y > point.y) != (b.y > point.y)
+        and point.x < a.x + (b.x - a.x) * (point.y - a.y) / (b.y - a.y) {
+      crossings += 1
+    }
+  }
+
+  crossings % 2 == 1
+}
+
 pub fn Mark.is_in(self, fill: Colour, stroke: Colour) -> Bool {
   @fill == fill.code and @stroke == stroke.code
 }
