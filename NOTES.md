@@ -1,9 +1,10 @@
 # Notes
 
 ## Open questions about the spec
-- Should every rule be usable? Two upright pieces on one tip often can't both fit, so about 1 in 10
-  two-piece rules, such as `arch -> tower tower`, is accepted and never grows. The only sign is ×0
-  on the page. They could fan out, as regrowth does, or the program could warn.
+- Should a buttress leave a stump more often? One that slopes down never reaches above its host, so
+  it's lost only with its host, and leaves none. A `cut buttress` rule therefore needs a buttress
+  that has fanned upward, as those of `arch -> buttress buttress buttress` do. The standard rules
+  have none, so their `cut buttress` line always shows ×0. Mending that would change their buildings.
 
 ## Rules that must always hold
 1. The building has its weight over its wheels.
@@ -13,6 +14,9 @@
 5. A bridge or a wire cuts what's in its way, and with the standard rules it comes back bushier.
 6. The same seed and rules give the same page.
 7. `--out` never overwrites the file that `--rules` names.
+8. No rule of three pieces or fewer is impossible to use: it can grow on a host or stump that has
+   free space around it.
+9. With the standard rules, each seed keeps giving the same building and the same notes.
 
 ## Other rules that a user would notice
 - A street has 14 hazards. The first is a pothole, and two bridges and one set of wires come among
@@ -34,7 +38,11 @@
 - If no rule helps, nothing sprouts. "Found nothing in the rules that helped" means that every rule
   was tried on every piece that it applies to, in 360 random shapes, and none both had room and
   helped. A rarer shape may still turn up in a later trial.
-- A rule whose pieces can't all fit on one host is never used.
+- A rule of up to three pieces fans out if its usual shapes have room less than 1 time in 5, on a
+  lone host. Its pieces then swing apart, and may lengthen, until each can be made out. Whether a
+  rule fans out depends on that rule alone, and no standard rule does.
+- The road, the trailers and the nave's body aren't free space. So a rule may go unused on a host
+  that's low down or sunk in the nave's roof.
 - A buttress that's too high, or too near another wheel, keeps its wheel in the air. That wheel bears
   no weight.
 - A lone piece is "counterweight" only if it's on the raised side of the wheels' average position.

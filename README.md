@@ -23,6 +23,10 @@ arch, chapel, pinnacle, gargoyle, rose and bell. It starts as a nave with a towe
 tower's end, and a rule is used only where it has room and helps, so keep a rule for the nave. The
 foot of the page shows how often each rule was used.
 
+Any rule with one, two or three pieces after the arrow can grow where there's free space, and its
+pieces fan out if they'd crowd each other. A rule of four or more is accepted, but may never fit. A
+`cut buttress` rule needs a buttress that has fanned upward, since no other leaves a stump.
+
 It exits with 2 for a mistake in the options or the rules, and 1 if it can't write its output.
 
 ## What's proved
@@ -60,6 +64,8 @@ on trust what each piece weighs, where that weight acts, and which wheels reach 
   a lean's angle, against a separate calculation from the pieces.
 - The rules file is read as it's written, and the journey is that of your seed and rules.
 - Anything grows at all. With the standard rules it's a thicket, and a pruning comes back bushier.
+- Every rule of up to three pieces can grow on a lone host or stump, with at least a quarter of each
+  piece in view. No standard rule fans out, and a few standard streets are pinned.
 - A wobble goes unanswered only if no rule has a place where it would often fit and help.
 - Each trial meets the street's hazard, and every bump gives some lean.
 - Casters keep clear of the trailers and of each other.

@@ -14,6 +14,9 @@ pub const top_heavy = """
   bell -> spire
   """
 
+// What may follow the arrow of a rule that's sure to be usable.
+pub type ShortList = List<Kind> where 1 <= it.size <= 3 and not it.has(:nave)
+
 // With only four kinds, rules often feed one another.
 pub table Part | kind: Kind {
   buttress     | :buttress

@@ -5,12 +5,12 @@ import random { Rng }
 import ./cathedral { Cathedral, excess, spread }
 import ./piece { Piece, Side }
 import ./rules { Rule }
-import ./shoots { Site }
+import ./shoots { Layout, Site }
 import ./vec { vec }
 
 const proposals_per_choice = 60
 const patience = 6  // how many choices in a row may come to nothing
-const least_room = -30.0
+pub const least_room = -30.0
 const least_room_to_regrow = -170.0  // Regrowth crowds in, as on a pollarded tree.
 const ample_room = 350.0
 
@@ -23,7 +23,7 @@ pub data Growth { building: Cathedral, sproutings: List<Sprouting> = [] }
 data Proposal { building: Cathedral, sprouting: Sprouting, score: F64 }
 
 // A place and a rule that applies there.
-data Bud { site: Site, rule: Size, least_room: F64 = least_room }
+data Bud { site: Site, rule: Size, layout: Layout, least_room: F64 = least_room }
 
 // Returns true if going from `before` to `after` works against a lean toward `low_side`, by a
 // wheel on that side or by weight on the other.
@@ -62,7 +62,7 @@ spec fn Aim.is_served(self, before: [Piece], after: [Piece]) -> Bool {
 }
 
 // Every rule that applies to a standing piece whose number is `from` or more.
-fn buds(building: Cathedral, rules: [Rule], from: Size) -> List<Bud> {
+fn buds(building: Cathedral, rules: [Rule], layouts: [Layout], from: Size) -> List<Bud> {
   claim all_apply(result, building.pieces, rules)
   claim every bud in result { bud.site.stump is none and bud.site.host >= from }
 
@@ -71,7 +71,7 @@ fn buds(building: Cathedral, rules: [Rule], from: Size) -> List<Bud> {
     piece = building.pieces[host]
     for index, rule in rules {
       if not piece.is_lost and not rule.is_for_stump and rule.from == piece.kind {
-        found.push(Bud { site: Site { host }, rule: index })
+        found.push(Bud { site: Site { host }, rule: index, layout: layouts[index] })
       }
     }
   }
@@ -100,7 +100,7 @@ fn propose(building: Cathedral, rules: [Rule], bud: Bud, edit rng: Rng) -> Propo
       and proposal.sprouting.site == bud.site
   }
 
-  designed = try shoots.design(building, bud.site, rules[bud.rule].shoots, edit rng)
+  designed = try shoots.design(building, bud.site, rules[bud.rule].shoots, bud.layout, edit rng)
   grown = try building.with_shoots(bud.site.host, designed)
   first = building.pieces.size
   var room = ample_room
@@ -178,10 +178,12 @@ fn Growth.sprout_anywhere(edit self, rules: [Rule], choices: [Bud], aim: Aim) ->
 }
 
 // Sprouts until there are `wanted` new pieces, or it finds no more that help. Each sprouting works
-// against the lean. The rule numbered `favourite` is tried before the others.
+// against the lean. The rule numbered `favourite` is tried before the others. There's a layout for
+// each rule.
 pub fn answer_lean(
   building: Cathedral,
   rules: [Rule],
+  layouts: [Layout],
   low_side: Side,
   wanted: Int,
   favourite: Size?,
@@ -192,14 +194,14 @@ pub fn answer_lean(
   zeal = rng.between(10, 17)
   var growth = Growth { building }
   if favourite is some(rule) {
-    choices = buds(building, rules, 0).filter(bud => bud.rule == rule)
+    choices = buds(building, rules, layouts, 0).filter(bud => bud.rule == rule)
     _ = growth.sprout_one(rules, choices, :correct(low_side, none), edit rng)
   }
 
   while growth.building.pieces.size < building.pieces.size + wanted {
     invariant growth.comes_from(building, rules, :lean(low_side))
 
-    choices = buds(growth.building, rules, 0)
+    choices = buds(growth.building, rules, layouts, 0)
     if growth.sprout_one(rules, choices, :correct(low_side, zeal), edit rng) { continue }
     if not growth.sproutings.is_empty() { break }
 
@@ -211,7 +213,7 @@ pub fn answer_lean(
 }
 
 // Every `cut` rule that applies to this lost piece. It left no stump if its host went too.
-fn stump_buds(building: Cathedral, rules: [Rule], stump: Size) -> List<Bud> {
+fn stump_buds(building: Cathedral, rules: [Rule], layouts: [Layout], stump: Size) -> List<Bud> {
   claim if building.pieces[stump].is_lost { all_apply(result, building.pieces, rules) }
   claim every bud in result { bud.site.stump == stump }
 
@@ -220,7 +222,12 @@ fn stump_buds(building: Cathedral, rules: [Rule], stump: Size) -> List<Bud> {
   for index, rule in rules {
     if rule.is_for_stump and rule.from == piece.kind and not building.pieces[piece.host].is_lost {
       site = Site { host: piece.host, stump }
-      found.push(Bud { site, rule: index, least_room: least_room_to_regrow })
+      found.push(Bud {
+        site,
+        rule: index,
+        layout: layouts[index],
+        least_room: least_room_to_regrow,
+      })
     }
   }
 
@@ -232,6 +239,7 @@ fn stump_buds(building: Cathedral, rules: [Rule], stump: Size) -> List<Bud> {
 pub fn answer_pruning(
   building: Cathedral,
   rules: [Rule],
+  layouts: [Layout],
   lost: [Size],
   wanted: Int,
   edit rng: Rng,
@@ -244,7 +252,7 @@ pub fn answer_pruning(
 
   var growth = Growth { building }
   for stump in lost {
-    choices = stump_buds(building, rules, stump)
+    choices = stump_buds(building, rules, layouts, stump)
     _ = growth.sprout_one(rules, choices, :regrow, edit rng)
   }
 
@@ -252,13 +260,12 @@ pub fn answer_pruning(
     invariant growth.comes_from(building, rules, :pruning(lost))
     invariant building.pieces.is_prefix_of(growth.building.pieces)
 
-    choices = buds(growth.building, rules, building.pieces.size)
+    choices = buds(growth.building, rules, layouts, building.pieces.size)
     if growth.sprout_one(rules, choices, :regrow, edit rng) { continue }
 
     // The stumps sprout again, and the shoots push through whatever is in their way.
-    crowded = (choices + lost.flat_map(stump => stump_buds(building, rules, stump))).map(
-      bud => Bud { ..bud, least_room: -F64.infinity() }
-    )
+    again = lost.flat_map(stump => stump_buds(building, rules, layouts, stump))
+    crowded = (choices + again).map(bud => Bud { ..bud, least_room: -F64.infinity() })
     if not growth.sprout_one(rules, crowded, :regrow, edit rng) { break }
   }
 

@@ -1,6 +1,7 @@
 import random
 import ./books
 import ./cathedral { Obstacle }
+import ./fanning
 import ./ink { Shape }
 import ./journey
 import ./masonry
@@ -14,10 +15,10 @@ import ./vec { Bounds, Vec }
 // more toward level.
 fn helpful_shapes(building: Cathedral, host: Size, rule: Rule, edit rng: Rng) -> Int {
   was = list_of(building.pieces)
+  bud = Bud { site: Site { host }, rule: 0, layout: fanning.layouts([rule])[0] }
   var count = 0
   for _ in 0..40 {
-    proposal =
-      propose(building, [rule], Bud { site: Site { host }, rule: 0 }, edit rng) else continue
+    proposal = propose(building, [rule], bud, edit rng) else continue
     shift = list_of(proposal.building.pieces) - was
     if (if was < 0.0 { shift } else { -shift }) >= 0.1 { count += 1 }
   }
@@ -81,7 +82,8 @@ fn with_free_host(kind: Kind, edit rng: Rng) -> Cathedral {
   limb = Shoot { kind: :arch, along: 100, reach, scale: rng.between(62, 100) }
   bare = Cathedral.new().with_shoots(1, [limb]) else panic("it fell")
   book: List<Rule> = [Rule { is_for_stump: false, from: :arch, shoots: [kind] }]
-  proposal = propose(bare, book, buds(bare, book, 2)[0], edit rng) else panic("there's room")
+  proposal =
+    propose(bare, book, buds(bare, book, [:usual], 2)[0], edit rng) else panic("there's room")
   proposal.building
 }
 
@@ -127,17 +129,22 @@ fn can_be_made_out(proposal: Proposal) -> Bool {
   true
 }
 
-// It gets as many shapes as the engineer tries before saying that nothing helped.
-fn can_grow(rule: Rule, edit rng: Rng) -> Bool {
+fn free_bud(rule: Rule, layout: Layout, edit rng: Rng) -> (Cathedral, Bud) {
   (building, number) = free_site(rule.is_for_stump, rule.from, edit rng)
   choices = if rule.is_for_stump {
-    stump_buds(building, [rule], number)
+    stump_buds(building, [rule], [layout], number)
   } else {
-    buds(building, [rule], number)
+    buds(building, [rule], [layout], number)
   }
 
+  (building, choices[0])
+}
+
+// It gets as many shapes as the engineer tries before saying that nothing helped.
+fn can_grow(rule: Rule, edit rng: Rng) -> Bool {
+  (building, bud) = free_bud(rule, fanning.layouts([rule])[0], edit rng)
   for _ in 0..360 {
-    proposal = propose(building, [rule], choices[0], edit rng) else continue
+    proposal = propose(building, [rule], bud, edit rng) else continue
     if can_be_made_out(proposal) { return true }
   }
 
@@ -153,4 +160,19 @@ test "every rule of up to three pieces can grow in free space, and each piece ca
   book = short_lists().map(shoots => Rule { is_for_stump, from, shoots })
   expect book.size == 9 + 9 * 9 + 9 * 9 * 9
   expect book.filter(rule => not can_grow(rule, edit rng)).map(rule => rule.text()).is_empty()
+}
+
+test "whenever pieces fan out, each can be made out" (
+  seed: Int,
+  is_for_stump: Bool,
+  from: Kind,
+  kinds: books.ShortList,
+) {
+  var rng = random.new(seed)
+  rule = Rule { is_for_stump: is_for_stump and from != :nave, from, shoots: kinds }
+  (building, bud) = free_bud(rule, :fanned, edit rng)
+  for _ in 0..10 {
+    proposal = propose(building, [rule], bud, edit rng) else continue
+    expect can_be_made_out(proposal)
+  }
 }

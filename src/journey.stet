@@ -3,9 +3,11 @@ part proofs/journey
 
 import random { Rng }
 import ./cathedral { Cathedral, Obstacle, Overhead, excess, is_in_way, is_over_wheels, remains }
+import ./fanning
 import ./growth { Sprouting, is_grown }
 import ./piece { Piece }
 import ./rules { Rule }
+import ./shoots { Layout }
 import ./street { Bump, Lean }
 
 // In each of these first trials, the engineer tries the next rule in the book.
@@ -34,7 +36,14 @@ fn pieces_wanted(number: Int, building: Cathedral) -> Int {
   if number <= opening_trials { 1 } else { 3 + building.standing().size * 2 / 5 }
 }
 
-fn wobble(number: Int, before: Cathedral, bump: Bump, rules: [Rule], edit rng: Rng) -> Trial {
+fn wobble(
+  number: Int,
+  before: Cathedral,
+  bump: Bump,
+  rules: [Rule],
+  layouts: [Layout],
+  edit rng: Rng,
+) -> Trial {
   claim result.number == number and result.before == before and is_true_record(result, rules)
   claim spares_the_yard(result.event)
 
@@ -42,12 +51,19 @@ fn wobble(number: Int, before: Cathedral, bump: Bump, rules: [Rule], edit rng: R
   lean = street.lean_at(before.balance(), size)
   favourite: Size? = if number <= opening_trials { number - 1 } else { none }
   wanted = pieces_wanted(number, before)
-  grown = growth.answer_lean(before, rules, lean.side, wanted, favourite, edit rng)
+  grown = growth.answer_lean(before, rules, layouts, lean.side, wanted, favourite, edit rng)
   event = Event.wobbled(Wobble { bump, size, lean })
   Trial { number, event, before, after: grown.building, sproutings: grown.sproutings }
 }
 
-fn duck(number: Int, before: Cathedral, overhead: Overhead, rules: [Rule], edit rng: Rng) -> Trial {
+fn duck(
+  number: Int,
+  before: Cathedral,
+  overhead: Overhead,
+  rules: [Rule],
+  layouts: [Layout],
+  edit rng: Rng,
+) -> Trial {
   claim result.number == number and result.before == before and is_true_record(result, rules)
   claim spares_the_yard(result.event)
 
@@ -64,7 +80,7 @@ fn duck(number: Int, before: Cathedral, overhead: Overhead, rules: [Rule], edit 
   if lost.is_empty() { return unchanged }
 
   wanted = 4 + lost.size * 3 / 2
-  grown = growth.answer_pruning(cut, rules, lost, wanted, edit rng)
+  grown = growth.answer_pruning(cut, rules, layouts, lost, wanted, edit rng)
   Trial {
     number,
     event: :pruned(obstacle, lost),
@@ -88,6 +104,7 @@ pub fn tow(seed: Int, rules: [Rule]) -> List<Trial> uses nothing {
   // Nothing turns up on the finished building that the rules never asked for.
   claim has_no_strays(result[result.size - 1].after.pieces, rules)
 
+  layouts = fanning.layouts(rules)
   var rng = random.new(seed), building = Cathedral.new(), trials = List<Trial>()
   for index, hazard in street.lay_out(edit rng) {
     invariant trials.size == index
@@ -97,8 +114,8 @@ pub fn tow(seed: Int, rules: [Rule]) -> List<Trial> uses nothing {
     invariant if index > 0 { trials[0].before == Cathedral.new() }
 
     trial = match hazard {
-      :underfoot(bump) => wobble(index + 1, building, bump, rules, edit rng)
-      :overhead(overhead) => duck(index + 1, building, overhead, rules, edit rng)
+      :underfoot(bump) => wobble(index + 1, building, bump, rules, layouts, edit rng)
+      :overhead(overhead) => duck(index + 1, building, overhead, rules, layouts, edit rng)
     }
 
     proof adds_no_strays(trial, rules)

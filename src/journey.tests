@@ -142,6 +142,39 @@ test "anything can sprout from anything" {
   expect pieces[2..].any(piece => piece.kind == second and pieces[piece.host].kind == first)
 }
 
+// Whether the book's last rule is used on one of the first few streets, whose journeys are audited.
+fn uses_last_rule(text: Str) -> Bool {
+  rules = rulebook.parse(text)
+  for seed in 1..=6 {
+    trials = tow(seed, rules)
+    audit(seed, trials, rules)
+    if trials.any(trial => trial.sproutings.any(used => used.rule == rules.size - 1)) {
+      return true
+    }
+  }
+
+  false
+}
+
+test "any rule of up to three pieces is used on a real street" (
+  from: Kind,
+  kinds: books.ShortList,
+) {
+  set_time_limit(120s)
+  line = Rule { is_for_stump: false, from, shoots: kinds }.text()
+  host: Text = if from == :nave { "" } else { "nave -> buttress\ntower -> {from.name}" }
+  expect uses_last_rule("{host}\n{line}")
+}
+
+// A buttress that slopes down is lost only with its host, which leaves no stump. These three rise.
+test "every kind of piece can leave a stump that sprouts" {
+  cut = each(Kind.all[1..])
+  grown: Text = if cut == :buttress { "buttress buttress buttress" } else { cut.name }
+  expect uses_last_rule(
+    "nave -> buttress\ntower -> arch\narch -> {grown}\ncut {cut.name} -> chapel chapel bell"
+  )
+}
+
 test "with no rules, nothing sprouts" {
   trials = tow(1, [])
   audit(1, trials, [])
@@ -171,7 +204,8 @@ test "it goes round whatever would take its only prop" (seed: Int, overhead: Ove
   propped = Cathedral.new().with_shoots(0, [spire])?.with_shoots(2, [prop])
   heavy = propped?.with_shoots(0, [Shoot { ..prop, leg: 100 }]) else panic("it fell")
   var rng = random.new(seed)
-  trial = duck(6, heavy, overhead, rulebook.standard(), edit rng)
+  rules = rulebook.standard()
+  trial = duck(6, heavy, overhead, rules, fanning.layouts(rules), edit rng)
   expect trial.event is :went_round(_) and trial.after == heavy and trial.sproutings.is_empty()
 }
 

@@ -5,17 +5,27 @@ import ./cathedral { Cathedral }
 import ./piece { Kind, Percent, Piece, Point, Shoot, Side }
 import ./vec { Vec, vec }
 
-const smallest_scale = 62
+pub const smallest_scale = 62
 const short_leg = 520  // on a buttress that can't reach the road
 const longest_leg = 4800
 const wheel_spacing = 330
+const widest_swing = 180  // in degrees
 
 // Where shoots may grow: on a standing piece, or from the stump that a lost one left on it.
 pub data Site { host: Size, stump: Size? = none }
 
+// Whether a rule's pieces keep the usual bearings of their kinds, or swing apart to make room.
+pub type Layout = usual | fanned
+
 // Returns one shoot of each kind, or none if one of them has no room. They go on alternate sides,
 // except that buttresses sometimes double up, as real ones do.
-pub fn design(building: Cathedral, site: Site, kinds: [Kind], edit rng: Rng) -> List<Shoot>? {
+pub fn design(
+  building: Cathedral,
+  site: Site,
+  kinds: [Kind],
+  layout: Layout,
+  edit rng: Rng,
+) -> List<Shoot>? {
   claim if result is some(designed) {
     designed.size == kinds.size and every index, shoot in designed {
       shoot.kind == kinds[index]
@@ -33,7 +43,11 @@ pub fn design(building: Cathedral, site: Site, kinds: [Kind], edit rng: Rng) -> 
     invariant shoots.size == at
 
     stump = site.stump.map(number => building.pieces[number])
-    shoot = shape(building, host, stump, kind, side, edit rng)
+    shoot = match layout {
+      :usual => shape(building, host, stump, kind, side, 0, edit rng)
+      :fanned => try fanned_shape(building, site.host, stump, kind, side, siblings, edit rng)
+    }
+
     piece = host.bear(site.host, shoot)
     if not is_clear_of_road(piece) or room_among(siblings, piece) < -60.0 { return none }
     if piece.is_rolling() and not has_wheel_space(siblings, piece.tip.x) { return none }
@@ -46,12 +60,42 @@ pub fn design(building: Cathedral, site: Site, kinds: [Kind], edit rng: Rng) -> 
   shoots
 }
 
+// Lets a piece swing further and further, until it stands out from its host and its siblings.
+fn fanned_shape(
+  building: Cathedral,
+  host_number: Size,
+  stump: Piece?,
+  kind: Kind,
+  side: Side,
+  siblings: [Piece],
+  edit rng: Rng,
+) -> Shoot? {
+  claim if result is some(shoot) {
+    shoot.kind == kind and if stump is some(cut) { shoot.along == cut.along }
+  }
+
+  host = building.pieces[host_number]
+  for swing in 3..=widest_swing by 3 {
+    shoot = shape(building, host, stump, kind, side, swing, edit rng)
+    piece = host.bear(host_number, shoot)
+    if is_clear_of_road(piece)
+        and stands_out(piece, host)
+        and siblings.all(sibling => stands_out(piece, sibling)) {
+      return shoot
+    }
+  }
+
+  none
+}
+
+// The piece may be up to `swing` degrees off its usual bearing.
 fn shape(
   building: Cathedral,
   host: Piece,
   stump: Piece?,
   kind: Kind,
   side: Side,
+  swing: Size,
   edit rng: Rng,
 ) -> Shoot {
   claim result.kind == kind and if stump is some(cut) { result.along == cut.along }
@@ -61,8 +105,8 @@ fn shape(
   scale = (host.scale * rng.between(86, 104) / 100).clamp(smallest_scale, 100)
   stretch = if kind == :buttress { rng.between(75, 145) } else { rng.between(88, 115) }
   length = kind.length * scale * stretch / 10_000
-  is_from_flank = stump is not none or (along < 90 and host.kind != :nave)
-  heading = vec(0.0, F64(length)).turned(-F64(bearing(kind, root, side, is_from_flank, edit rng)))
+  leans_out = stump is not none or ((along < 90 or swing > 0) and host.kind != :nave)
+  heading = swung(kind, length, bearing(kind, root, side, leans_out, edit rng), swing, edit rng)
   reach = Point { x: centimetres(heading.x), y: centimetres(heading.y) }
   tip = Point { x: root.x + reach.x, y: root.y + reach.y }
   leg = if kind == :buttress { leg_from(building, tip, scale, edit rng) } else { 0 }
@@ -81,7 +125,7 @@ fn joint(host: Piece, kind: Kind, side: Side, edit rng: Rng) -> Percent {
 }
 
 // In degrees east of straight up. Upright pieces splay outward, as the boughs of a tree do.
-fn bearing(kind: Kind, root: Point, side: Side, is_from_flank: Bool, edit rng: Rng) -> Int {
+fn bearing(kind: Kind, root: Point, side: Side, leans_out: Bool, edit rng: Rng) -> Int {
   splay = (root.x / 420).clamp(-16, 16)
   match kind {
     :buttress => side.sign() * rng.between(108, 120)
@@ -89,9 +133,31 @@ fn bearing(kind: Kind, root: Point, side: Side, is_from_flank: Bool, edit rng: R
     :gargoyle => side.sign() * rng.between(48, 86)
     :bell => side.sign() * rng.between(75, 88)
     :nave | :tower | :spire | :chapel | :pinnacle | :rose => {
-      splay + if is_from_flank { side.sign() * rng.between(8, 40) } else { rng.between(-6, 6) }
+      splay + if leans_out { side.sign() * rng.between(8, 40) } else { rng.between(-6, 6) }
     }
   }
+}
+
+// How near to straight up a piece may swing, and how far from it, and still look like its kind.
+table swing_limits(kind: Kind) -> (Int, Int) {
+  :buttress => (50, 120)
+  :bell     => (25, 120)
+  :arch     => (10, 115)
+  :gargoyle => (10, 135)
+  :nave or :tower or :spire or :chapel or :pinnacle or :rose => (0, 100)
+}
+
+// From a piece's root to its tip. A short piece can't get out from behind a stout one at any
+// bearing, so a wide swing may lengthen it too, by up to 10 m.
+fn swung(kind: Kind, length: Int, degrees: Int, swing: Size, edit rng: Rng) -> Vec {
+  // This draws no random number, which would change every street.
+  if swing == 0 { return vec(0.0, F64(length)).turned(-F64(degrees)) }
+
+  (steepest, lowest) = swing_limits(kind)
+  turned = degrees + rng.between(-swing, swing)
+  side: Side = if turned < 0 { :west } else { :east }
+  vec(0.0, F64(length + rng.between(0, swing * swing / 32)))
+    .turned(-F64(side.sign() * turned.abs().clamp(steepest, lowest)))
 }
 
 // A buttress goes down to the road if that's near enough and there's space for another wheel.
@@ -134,4 +200,27 @@ pub fn room_among(others: [Piece], piece: Piece, host: Size? = none) -> F64 {
   }
 
   room
+}
+
+// Whether `piece` can be made out, though `other` is drawn in front of it.
+fn stands_out(piece: Piece, other: Piece) -> Bool {
+  margin = 60.0
+
+  // An arch's bow, a gargoyle's wing and a buttress's haunch lie well off the spine.
+  spread = if other.kind is :arch | :gargoyle | :buttress { 1.4 } else { 0.5 }
+  (middle, root) = (heart(piece), Vec.of(other.root))
+  room_among([other], piece) >= 0.0
+    and [Vec.of(other.tip), heart(other)].all(
+      end => middle.distance_to_segment(root, end) >= spread * F64(other.girth()) + margin
+    )
+    and middle.minus(heart(other)).length() >= F64(other.girth() + piece.girth()) / 2.0 + margin
+}
+
+// The middle of what's drawn. A bell hangs below its bracket, and a pier below its buttress.
+fn heart(piece: Piece) -> Vec {
+  match piece.kind {
+    :bell => Vec.of(piece.point_at(82)).minus(vec(0.0, 0.65 * F64(piece.girth())))
+    :buttress => Vec.of(piece.centre())
+    else => Vec.of(piece.point_at(55))
+  }
 }
