@@ -1,6 +1,6 @@
 import ./journey
 import ./piece { Kind }
-import ./reading { labels_in, marks_in }
+import ./reading { arrows_in, crosses, extent_of_words, is_inside, labels_in, marks_in }
 import ./rules
 
 // Everything that's written on the page, in the order that it was written.
@@ -83,4 +83,18 @@ test "twin towers, and other pieces that crowd one joint, grow and are counted o
   labels = labels_in(render(seed, book, journey.tow(seed, book))).map(label => label.0)
   entry = labels.first_where(label => label.starts_with("{book[line].text()} ×"))
   expect entry is some(counted) and not counted.ends_with("×0")
+}
+
+test "on street 17, the gargoyle's arrow reaches it, and the chapel's misses the wheel's words" {
+  book = rules.standard()
+  svg = render(17, book, journey.tow(17, book))
+  [to_gargoyle, _, to_chapel, _to_bishop] =
+    arrows_in(svg).last_items(4) else panic("there are four")
+  stone = marks_in(svg)
+    .last_where(mark => mark.fill != "none" and is_inside(mark.corners, to_gargoyle[8]))
+  expect stone?.fill == ink.Colour.beast.code
+
+  expect ["gargoyle's gargoyle", "wheel (aspirational)", "Our Lady of the Overhang"].all(
+    text => extent_of_words(svg, text) is some(words) and not crosses(to_chapel, words)
+  )
 }

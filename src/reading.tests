@@ -1,6 +1,6 @@
 // Reads a drawing back from its SVG, so that tests judge what's really on the page.
 import ./ink { Colour, Shape, View }
-import ./vec { Vec, vec }
+import ./vec { Bounds, Vec, vec }
 
 // One stroke of the pen. Only its corners are kept, and not the bow that the hand puts in a line.
 pub data Mark { corners: List<Vec>, fill: Text, stroke: Text }
@@ -42,6 +42,34 @@ pub fn labels_in(svg: Str) -> List<(Text, Vec)> {
       corners_of(attribute(tag, "d").cut('S').0)[0],
     )
   })
+}
+
+// The box around the strokes of these words, if they're on the page.
+pub fn extent_of_words(svg: Str, words: Str) -> Bounds? {
+  label = "aria-label=\"{words.replace("'", "&#39;")}\""
+  tag = try svg.lines().first_where(line => line.contains(label))
+  path = attribute(tag, "d").replace("S", "L").replace("M", "L")
+  Bounds.around(corners_of(path))
+}
+
+// The shafts of the arrows, in the order that they were drawn, each from its tail to its tip.
+pub fn arrows_in(svg: Str) -> List<List<Vec>> {
+  marks_in(svg)
+    .filter(mark => mark.is_in(:bare, :red_ink) and mark.corners.size == 9)
+    .map(mark => mark.corners)
+}
+
+// Whether a line through these corners enters the box, judging by a point at every pixel or so.
+pub fn crosses(corners: [Vec], box: Bounds) -> Bool {
+  for index in 1..corners.size {
+    (from, to) = (corners[index - 1], corners[index])
+    steps = 1 + (to.minus(from).length().to_int() else panic("finite"))
+    for step in 0..=steps {
+      if box.has(from.toward(to, F64(step) / F64(steps))) { return true }
+    }
+  }
+
+  false
 }
 
 // Where a point in the street belongs on the page: east is right, and up is up.
