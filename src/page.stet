@@ -16,7 +16,7 @@ import ./vec { bounds, vec }
 
 const title = "Removal of one cathedral, by road"
 const sketch_area = bounds(125.0, 130.0, 1630.0, 420.0)
-const figure_area = bounds(150.0, 590.0, 1580.0, 1190.0)
+pub const figure_area = bounds(150.0, 590.0, 1580.0, 1190.0)
 
 fn draw_heading(edit sheet: Sheet, seed: Int) {
   hand = Hand { size: 54.0 }
