@@ -17,6 +17,7 @@
 8. No rule of three pieces or fewer is impossible to use: it can grow on a host or stump that has
    free space around it.
 9. With the standard rules, each seed keeps giving the same building and the same notes.
+10. Every callout points at what it names, and no arrow crosses a callout's words.
 
 ## Other rules that a user would notice
 - A street has 14 hazards. The first is a pothole, and two bridges and one set of wires come among
@@ -50,6 +51,8 @@
 - "Added gargoyle to correct previous gargoyle" means that it grew on one, in answer to a lean.
 - Each note ends with a remark, which is the engineer's mood and not a measurement.
 - A sketch leans by the true angle, but its bump is drawn larger than life.
+- A callout is left out only if there's no such piece, if every one is hidden behind other
+  stonework, or if there's no gap for its words.
 - A drop of tea may miss the paper.
 - The page lists at most 24 rules, and shortens long ones. All of them still apply.
 - The seed is 1 if none is given. A line of the rules may end with LF, CR LF or CR.

@@ -73,5 +73,7 @@ on trust what each piece weighs, where that weight acts, and which wheels reach 
   the page. So does the count beside each rule.
 - The large drawing, read back from its SVG, has every standing piece and no lost one. Its centre of
   gravity, span of wheels, weight and callouts are the building's. Each sketch shows its own trial.
+- Each callout's arrow ends on a part of what it names that's in view, and no arrow crosses its
+  words. A callout is there if its subject is in plain view.
 - As drawn, each joint is inside both of its pieces, and rolling wheels touch the road.
 - The same seed and rules give the same page, byte for byte, on one machine.

@@ -105,8 +105,9 @@ fn check_callouts(seed: Int, book: [Rule]) -> Int {
   next - trials.size
 }
 
+// The last three are so full that the chapel's words only just fit.
 test "each arrow ends on what it names and crosses no words, and no callout is left out" {
-  expect check_callouts(each(1, 2, 3, 4, 5, 6, 17, 664), rules.standard()) == 3
+  expect check_callouts(each(1, 2, 3, 4, 17, 664, 106, 239, 413), rules.standard()) == 3
 }
 
 test "so it is with edited rules" (seed: Int, first: Kind, edits: books.Edits) {

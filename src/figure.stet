@@ -1,50 +1,69 @@
 // The large drawing of the finished building, with the engineer's marks on it.
 import ./cathedral { Cathedral }
 import ./handwriting { Hand, write }
-import ./ink { Sheet, View, circle, curve, line, solid }
+import ./ink { Shape, Sheet, View, circle, curve, line, solid }
 import ./masonry
 import ./notes
-import ./piece { Piece }
+import ./piece { Piece, Side }
 import ./scenery
 import ./vec { Bounds, Vec, bounds, vec }
 
 const largest_scale = 0.3
+const arrowhead = 13.0  // its length
 
-// A label, and the point in the street that it's about.
-data Callout { text: Text, target: Vec }
+// A point in the street that's on piece number `piece`.
+data Target { piece: Size, at: Vec }
 
-// Of the pieces that would do, the one furthest from the middle, where an arrow can reach it.
-fn outermost(pieces: [Piece], would_do: fn(Piece) -> Bool) -> Piece? {
-  pieces
-    .filter(piece => not piece.is_lost and would_do(piece))
-    .max_by(piece => Vec.of(piece.tip).minus(vec(0.0, 2000.0)).length())
+// A label, and the points that its arrow could end on, best first.
+data Callout { text: Text, targets: List<Target> }
+
+// The middle of a piece, or of a buttress's wheel, and then other points in case that's hidden.
+fn spots(piece: Piece) -> List<Vec> {
+  if piece.kind != :buttress {
+    return [50, 75, 25].map(along => Vec.of(piece.point_at(along)))
+  }
+
+  hub = vec(F64(piece.tip.x), F64(piece.tip.y - piece.leg + 50))
+  [0.0, -50.0, 25.0].map(east => hub.plus(vec(east, 0.0)))
 }
 
-// The gargoyle is on the east and the wheel on the west, so that their arrows don't cross.
+// Of the pieces that would do, it favours those on `side`, and then those furthest from the middle,
+// where an arrow can reach them.
+fn callout(text: Str, pieces: [Piece], side: Side?, would_do: fn(Piece) -> Bool) -> Callout {
+  var numbers = List<Size>(), targets = List<Target>()
+  for number, piece in pieces {
+    if not piece.is_lost and would_do(piece) { numbers.push(number) }
+  }
+
+  numbers.sort_by(number => {
+    tip = pieces[number].tip
+    is_across = side is some(favoured) and favoured.sign() * tip.x <= 0
+    (is_across, -Vec.of(tip).minus(vec(0.0, 2000.0)).length())
+  })
+
+  for choice in 0..3 {
+    targets += numbers.map(number => Target { piece: number, at: spots(pieces[number])[choice] })
+  }
+
+  Callout { text, targets }
+}
+
+// The gargoyle and the wheel favour opposite sides, so that their arrows don't cross.
 fn callouts(pieces: [Piece]) -> List<Callout> {
-  var found = List<Callout>()
-  if outermost(
-    pieces,
-    p => p.tip.x > 0 and p.kind == :gargoyle and pieces[p.host].kind == :gargoyle,
-  ) is some(piece) {
-    found.push(Callout { text: "gargoyle's gargoyle", target: Vec.of(piece.centre()) })
-  }
-
-  if outermost(pieces, p => p.tip.x < 0 and p.kind == :buttress and not p.is_rolling())
-      is some(piece) {
-    wheel = vec(F64(piece.tip.x), F64(piece.tip.y - piece.leg + 50))
-    found.push(Callout { text: "wheel (aspirational)", target: wheel })
-  }
-
-  if outermost(pieces, p => p.kind == :chapel) is some(piece) {
-    found.push(Callout { text: "Our Lady of the Overhang", target: Vec.of(piece.centre()) })
-  }
-
-  found
+  [
+    callout(
+      "gargoyle's gargoyle",
+      pieces,
+      :east,
+      p => p.kind == :gargoyle and pieces[p.host].kind == :gargoyle,
+    ),
+    callout("wheel (aspirational)", pieces, :west, p => p.kind == :buttress and not p.is_rolling()),
+    callout("Our Lady of the Overhang", pieces, none, p => p.kind == :chapel),
+  ].filter(found => not found.targets.is_empty())
 }
 
-// Returns the empty place of this size that's nearest to `target`, if the area has one.
-fn empty_place(area: Bounds, taken: [Bounds], size: Vec, target: Vec) -> Bounds? {
+// Returns the empty places of this size in the area.
+fn empty_places(area: Bounds, taken: [Bounds], size: Vec) -> List<Bounds> {
   var places = List<Bounds>()
   for column in 0..=50 {
     for row in 0..=50 {
@@ -55,36 +74,98 @@ fn empty_place(area: Bounds, taken: [Bounds], size: Vec, target: Vec) -> Bounds?
     }
   }
 
-  places.min_by(place => place.nearest(target).minus(target).length())
+  places
+}
+
+fn bend(from: Vec, to: Vec) -> Vec {
+  from.toward(to, 0.5).plus(to.minus(from).turned(90.0).times(0.18))
+}
+
+// Boxes that together cover an arrow.
+pub fn track(from: Vec, to: Vec) -> List<Bounds> {
+  shaft = curve(from, bend(from, to), to)
+  List.filled_by(shaft.size - 1, index => Bounds.around(shaft[index..index + 2]))
+    + [Bounds.around([to]).grown(arrowhead)]
 }
 
 pub fn arrow(edit sheet: Sheet, from: Vec, to: Vec) {
-  control = from.toward(to, 0.5).plus(to.minus(from).turned(90.0).times(0.18))
-  back = control.minus(to).times(13.0 / control.minus(to).length())
+  control = bend(from, to)
+  back = control.minus(to).times(arrowhead / control.minus(to).length())
   sheet.stroke(line(curve(from, control, to)).inked(:red_ink, 1.8))
   sheet.stroke(
     line([to.plus(back.turned(25.0)), to, to.plus(back.turned(-25.0))]).inked(:red_ink, 1.8)
   )
 }
 
-fn draw_callouts(edit sheet: Sheet, building: Cathedral, view: View, area: Bounds) {
-  var taken = building.standing().map(piece => {
-    ink.extent(masonry.shapes(piece, 0).map(shape => shape.moved(point => view.place(point))))
+// Of these places, the nearest to `tip` whose arrow would cross no label. It has to be far enough
+// off for the arrow's head to clear its own.
+fn best_place(places: [Bounds], labels: [Bounds], tip: Vec) -> Bounds? {
+  places.sorted_by(place => place.nearest(tip).minus(tip).length()).first_where(place => {
+    not place.grown(arrowhead).has(tip)
+      and not track(place.nearest(tip), tip).any(part => labels.any(label => label.overlaps(part)))
+  })
+}
+
+// What's in the large drawing so far, as it lies on the page.
+data Scene {
+  stonework: List<List<Shape>>,  // for each piece
+  marks: List<Bounds>,           // the engineer's, which are over the stonework
+  labels: List<Bounds> = [],
+  arrows: List<Bounds> = [],
+}
+
+// An arrow would seem to mean whatever is in front, as every older piece is.
+fn Scene.hides(self, piece: Size, point: Vec) -> Bool {
+  @marks.any(mark => mark.has(point))
+    or @stonework[..piece].any(shapes => shapes.any(shape => shape.covers(point, 3.0)))
+}
+
+// Returns a place for words of this size, and the tip of their arrow. They get a wide margin unless
+// the page is too full for that.
+fn Scene.find_room(self, size: Vec, targets: [Target], view: View, area: Bounds) -> (Bounds, Vec)? {
+  stones =
+    @stonework.filter_map(shapes => if shapes.is_empty() { none } else { ink.extent(shapes) })
+  taken = stones + @marks + @labels + @arrows
+  for margin in [20.0, 0.0] {
+    places = empty_places(area, taken.map(box => box.grown(margin)), size)
+    for Target { piece, at } in targets {
+      tip = view.place(at)
+      if not @hides(piece, tip) and best_place(places, @labels, tip) is some(place) {
+        return (place, tip)
+      }
+    }
+  }
+
+  none
+}
+
+fn draw_callouts(
+  edit sheet: Sheet,
+  building: Cathedral,
+  view: View,
+  area: Bounds,
+  marks: [Bounds],
+) {
+  stonework = building.pieces.map(piece => {
+    if piece.is_lost { return [] }
+    masonry.shapes(piece, 0).map(shape => shape.moved(point => view.place(point)))
   })
 
+  var scene = Scene { stonework, marks }
   hand = Hand { size: 27.0, fluster: 0.35, colour: :red_ink }
-  for Callout { text, target } in callouts(building.pieces) {
-    at = view.place(target)
-    place = empty_place(area, taken, vec(hand.width(text) + 50.0, 90.0), at) else continue
-    words = bounds(place.low.x + 20.0, place.low.y + 26.0, hand.width(text) + 10.0, 38.0)
-    write(edit sheet, text, words.low.plus(vec(5.0, 26.0)), hand)
-    arrow(edit sheet, words.nearest(at), words.nearest(at).toward(at, 0.9))
-    taken.push(Bounds.around([place.low, place.high, at]))
+  for Callout { text, targets } in callouts(building.pieces) {
+    size = vec(hand.width(text) + 10.0, 50.0)
+    (words, tip) = scene.find_room(size, targets, view, area) else continue
+    write(edit sheet, text, words.low.plus(vec(5.0, 35.0)), hand)
+    arrow(edit sheet, words.nearest(tip), tip)
+    scene.labels.push(words.grown(5.0))
+    scene.arrows += track(words.nearest(tip), tip)
   }
 }
 
-// Marks the centre of gravity, and drops a plumb line from it to the span of the wheels.
-fn draw_plumb_line(edit sheet: Sheet, building: Cathedral, view: View) {
+// Marks the centre of gravity, and drops a plumb line from it to the span of the wheels. Returns
+// where that mark is.
+fn draw_plumb_line(edit sheet: Sheet, building: Cathedral, view: View) -> Bounds {
   balance = building.balance()
   centre = view.place(Vec.of(balance.centre()))
   y = view.origin.y + 34.0
@@ -122,10 +203,11 @@ fn draw_plumb_line(edit sheet: Sheet, building: Cathedral, view: View) {
   label = "{tonnes} tonnes, over {notes.metres(balance.wheelbase())} of wheels"
   hand = Hand { size: 22.0, fluster: 0.2, colour: :red_ink }
   write(edit sheet, label, vec(centre.x - hand.width(label), y + 27.0), hand)
+  Bounds.around(rim)
 }
 
-// Returns the view that it used.
-pub fn draw(edit sheet: Sheet, building: Cathedral, area: Bounds) -> View {
+// Returns the view that it used. Its labels keep off `marks`, which are already on the page.
+pub fn draw(edit sheet: Sheet, building: Cathedral, area: Bounds, marks: [Bounds] = []) -> View {
   shapes = scenery.tractor(F64(max(building.balance().east_wheel, 1300) + 450))
     + masonry.building_shapes(building.pieces)
   view = View.fitting(shapes, area, 1.25, true, largest_scale)
@@ -134,13 +216,9 @@ pub fn draw(edit sheet: Sheet, building: Cathedral, area: Bounds) -> View {
     view,
     scenery.road(west, west + area.size().x / view.scale, 16.0 / view.scale) + shapes,
   )
-  draw_plumb_line(edit sheet, building, view)
-
-  // Labels stay above the tractor.
-  draw_callouts(edit sheet, building, view, Bounds {
-    ..area,
-    high: area.high.minus(vec(0.0, 800.0 * view.scale)),
-  })
+  centre_mark = draw_plumb_line(edit sheet, building, view)
+  above_tractor = Bounds { ..area, high: area.high.minus(vec(0.0, 800.0 * view.scale)) }
+  draw_callouts(edit sheet, building, view, above_tractor, marks + [centre_mark])
 
   hand = Hand { size: 24.0 }
   write(edit sheet, "W", vec(area.low.x - 26.0, area.high.y + 8.0), hand)

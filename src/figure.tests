@@ -85,15 +85,15 @@ test "the label gives the true weight and wheelbase, and west is on the left" {
   expect west.0 == "W" and west.1.x < frame.low.x and east.0 == "E" and east.1.x > frame.high.x
 }
 
-fn is_what_it_says(pieces: [Piece], piece: Piece, callout: Callout) -> Bool {
-  is_at_centre = Vec.of(piece.centre()) == callout.target
-  foot = vec(F64(piece.tip.x), F64(piece.tip.y - piece.leg))
-  not piece.is_lost and match callout.text {
-    "gargoyle's gargoyle" =>
-      is_at_centre and piece.kind == :gargoyle and pieces[piece.host].kind == :gargoyle
-    "Our Lady of the Overhang" => is_at_centre and piece.kind == :chapel
-    "wheel (aspirational)" =>
-      piece.kind == :buttress and foot.y > 0.0 and callout.target == foot.plus(vec(0.0, 50.0))
+fn is_what_it_says(pieces: [Piece], text: Str, target: Target) -> Bool {
+  piece = pieces[target.piece]
+  shapes = masonry.shapes(piece, 0).filter(shape => shape.fill != :bare)
+  is_on_it = shapes.any(shape => reading.is_inside(shape.points, target.at))
+  foot = F64(piece.tip.y - piece.leg)
+  not piece.is_lost and is_on_it and match text {
+    "gargoyle's gargoyle" => piece.kind == :gargoyle and pieces[piece.host].kind == :gargoyle
+    "Our Lady of the Overhang" => piece.kind == :chapel
+    "wheel (aspirational)" => piece.kind == :buttress and foot > 0.0 and target.at.y == foot + 50.0
     else => false
   }
 }
@@ -104,12 +104,9 @@ test "each callout's arrow is aimed at what it names" {
   expect labels[1..labels.size - 2].map(label => label.0)
     == callouts(pieces).map(callout => callout.text)
   expect arrows.size == labels.size - 3
-  for index, callout in callouts(pieces) {
-    expect pieces.any(piece => is_what_it_says(pieces, piece, callout))
-
-    // It stops a tenth short, so as not to hide it.
-    corners = arrows[index].corners
-    expect corners[0].toward(on_page(view, callout.target), 0.9).minus(corners[8]).length() < 0.1
+  for index, Callout { text, targets } in callouts(pieces) {
+    expect targets.all(target => is_what_it_says(pieces, text, target))
+    expect targets.any(target => is_at(arrows[index].corners[8], on_page(view, target.at)))
   }
 }
 
@@ -117,20 +114,27 @@ test "a callout points only at something that's there" {
   expect callouts(Cathedral.new().pieces).is_empty()
 
   pieces = journey.tow(1, rules.standard())[13].after.pieces
-  [gargoyle, wheel, chapel] = callouts(pieces) else panic("this building has all three")
+  [gargoyle, wheel, chapel] =
+    callouts(pieces).map(callout => callout.targets[0].at) else panic("this building has all three")
   standing = pieces.filter(piece => not piece.is_lost)
   expect standing.any(
-    p => Vec.of(p.centre()) == gargoyle.target
-      and p.kind == :gargoyle
-      and pieces[p.host].kind == :gargoyle
+    p => Vec.of(p.centre()) == gargoyle and p.kind == :gargoyle and pieces[p.host].kind == :gargoyle
   )
-  expect standing.any(p => Vec.of(p.centre()) == chapel.target and p.kind == :chapel)
-  expect wheel.target.y > 500.0
+  expect standing.any(p => Vec.of(p.centre()) == chapel and p.kind == :chapel)
+  expect wheel.y > 500.0
 }
 
 test "a label goes in an empty place, or is left out" {
   (area, size) = (bounds(0.0, 0.0, 600.0, 150.0), vec(100.0, 50.0))
-  place = empty_place(area, [bounds(0.0, 0.0, 295.0, 150.0)], size, vec(10.0, 10.0))
-  expect place == bounds(300.0, 0.0, 100.0, 50.0)
-  expect empty_place(area, [area], size, vec(10.0, 10.0)) is none
+  places = empty_places(area, [bounds(0.0, 0.0, 295.0, 150.0)], size)
+  expect best_place(places, [], vec(10.0, 10.0)) == bounds(300.0, 0.0, 100.0, 50.0)
+  expect empty_places(area, [area], size).is_empty()
+}
+
+test "a label goes further off if its arrow would cross another" {
+  (above, beside) = (bounds(0.0, 0.0, 200.0, 90.0), bounds(700.0, 300.0, 200.0, 90.0))
+  (other, tip) = (bounds(0.0, 100.0, 200.0, 90.0), vec(100.0, 300.0))
+  expect best_place([above, beside], [], tip) == above
+  expect best_place([above, beside], [other], tip) == beside
+  expect best_place([above], [other], tip) is none
 }

@@ -57,6 +57,6 @@ pub fn draw_bishop(edit sheet: Sheet, building: View, centre: Vec) {
     fluster: 0.3,
   })
 
-  door = building.place(masonry.bishops_feet.plus(vec(170.0, 60.0)))
-  figure.arrow(edit sheet, centre.toward(door, 102.0 / door.minus(centre).length()), door)
+  hem = building.place(masonry.bishops_feet.plus(vec(75.0, 60.0)))
+  figure.arrow(edit sheet, centre.toward(hem, 102.0 / hem.minus(centre).length()), hem)
 }

@@ -45,8 +45,8 @@ pub fn render(seed: Int, book: [Rule], trials: [Trial]) -> Text uses nothing {
   paper.lay(edit sheet)
   spill_tea(edit sheet)
   draw_heading(edit sheet, seed)
-  sketches.draw(edit sheet, trials, sketch_area)
-  view = figure.draw(edit sheet, trials[trials.size - 1].after, figure_area)
+  arrows = sketches.draw(edit sheet, trials, sketch_area)
+  view = figure.draw(edit sheet, trials[trials.size - 1].after, figure_area, arrows)
   footer.draw_rules(edit sheet, book, trials, vec(135.0, 1866.0))
   footer.draw_bishop(edit sheet, view, vec(1370.0, 1935.0))
   commentary.draw(edit sheet, notes.write(seed, trials), bounds(1790.0, 55.0, 565.0, 1935.0))

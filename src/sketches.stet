@@ -96,8 +96,10 @@ fn draw_one(edit sheet: Sheet, trial: Trial, cell: Bounds) {
   )
 }
 
-// In two rows, of which the second is taller.
-pub fn draw(edit sheet: Sheet, trials: [Trial], area: Bounds) {
+// In two rows, of which the second is taller. Returns where its arrows are, since the last one
+// leaves the area.
+pub fn draw(edit sheet: Sheet, trials: [Trial], area: Bounds) -> List<Bounds> {
+  var arrows = List<Bounds>()
   (width, first_row) = (area.size().x / F64(per_row), area.size().y * 0.48)
   for index, trial in trials {
     x = area.low.x + width * F64(index % per_row)
@@ -112,6 +114,10 @@ pub fn draw(edit sheet: Sheet, trials: [Trial], area: Bounds) {
     // Each leads to the next, and the last one leads down to the finished building.
     corner = cell.high.minus(vec(12.0, 22.0))
     next = if index + 1 < trials.size { vec(20.0, 0.0) } else { vec(-85.0, 125.0) }
-    figure.arrow(edit sheet, corner.minus(vec(14.0, 0.0)), corner.plus(next).minus(vec(4.0, 0.0)))
+    (from, to) = (corner.minus(vec(14.0, 0.0)), corner.plus(next).minus(vec(4.0, 0.0)))
+    figure.arrow(edit sheet, from, to)
+    arrows += figure.track(from, to)
   }
+
+  arrows
 }

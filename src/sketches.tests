@@ -64,7 +64,7 @@ test "an obstacle is drawn across the whole building, at the height in its capti
 test "every trial is drawn, in order, with its number and its caption" {
   (trials, area) = (journey.tow(2, rules.standard()), bounds(0.0, 0.0, 1630.0, 420.0))
   var sheet = Sheet(random.new(1))
-  draw(edit sheet, trials, area)
+  _ = draw(edit sheet, trials, area)
   svg = sheet.html().xml()
   expect reading.labels_in(svg).map(label => label.0)
     == trials.flat_map(trial => ["{trial.number}", scene(trial).1])

@@ -46,6 +46,10 @@ pub fn Bounds.around(points: [Vec]) -> Bounds {
 pub fn Bounds.size(self) -> Vec { @high.minus(@low) }
 pub fn Bounds.middle(self) -> Vec { @low.toward(@high, 0.5) }
 
+pub fn Bounds.grown(self, margin: F64) -> Bounds {
+  Bounds { low: @low.minus(vec(margin, margin)), high: @high.plus(vec(margin, margin)) }
+}
+
 pub fn Bounds.has(self, point: Vec) -> Bool {
   @low.x <= point.x <= @high.x and @low.y <= point.y <= @high.y
 }
