@@ -73,3 +73,8 @@ test "every trial is drawn, in order, with its number and its caption" {
   expect reading.marks_in(svg).count(mark => mark.is_in(:blush, :red_ink))
     == trials.sum(trial => building(trial).count(shape => shape.fill == :blush))
 }
+
+test "the bridges of street 664 aren't brick red, like the regrowth in front of them" {
+  (shapes, caption) = scene(journey.tow(664, rules.standard())[each(7, 10) - 1])
+  expect caption.starts_with("bridge") and not shapes.any(shape => shape.fill == :tile)
+}
