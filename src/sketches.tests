@@ -78,3 +78,51 @@ test "the bridges of street 664 aren't brick red, like the regrowth in front of 
   (shapes, caption) = scene(journey.tow(664, rules.standard())[each(7, 10) - 1])
   expect caption.starts_with("bridge") and not shapes.any(shape => shape.fill == :tile)
 }
+
+// From 0 to 1.
+fn red_green_blue(code: Str) -> List<F64> {
+  [1, 3, 5].map(at => F64(code[at..at + 2].parse_digits(16) else panic("not a colour")) / 255.0)
+}
+
+// The ratio that's used to judge text on the web. Lines need 3 or more.
+fn contrast(one: Str, other: Str) -> F64 {
+  [darker, lighter] = [one, other]
+      .map(code => {
+        [red, green, blue] = red_green_blue(code).map(part => ((part + 0.055) / 1.055).pow(2.4))
+          else panic("there are three")
+        0.2126 * red + 0.7152 * green + 0.0722 * blue + 0.05
+      })
+      .sorted_by(light => light)
+    else panic("there are two")
+  lighter / darker
+}
+
+// Its hue is within 25° of pure red. That takes in pink and brick, but not timber.
+fn is_reddish(code: Str) -> Bool {
+  if code == "none" { return false }
+  [red, green, blue] = red_green_blue(code) else panic("there are three")
+  60.0 * (green - blue).abs() < 25.0 * (red - min(green, blue))
+}
+
+fn fill_code(shape: Shape) -> Str {
+  if shape.is_shaded { shape.fill.shaded_code } else { shape.fill.code }
+}
+
+test "in a sketch only what's new is red, and what's new or lost stands out from any obstacle" {
+  for trial in journey.tow(each(2, 17, 664), rules.standard()) {
+    (shapes, stonework) = (scene(trial).0, building(trial))
+    hazard = shapes[..shapes.size - stonework.size]
+    for shape in hazard + stonework.filter(old_piece => old_piece.stroke != :red_ink) {
+      expect not is_reddish(fill_code(shape)) and not is_reddish(shape.stroke.code)
+    }
+
+    if trial.event is :wobbled(_) { continue }
+    for behind in hazard.filter(shape => shape.fill != :bare) {
+      for shape in stonework.filter(piece => piece.stroke != :ink) {
+        if shape.points.any(point => reading.is_inside(behind.points, point)) {
+          expect contrast(shape.stroke.code, fill_code(behind)) >= 3.0
+        }
+      }
+    }
+  }
+}
