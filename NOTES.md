@@ -50,7 +50,8 @@
   If it helps from the low side, by lying nearer to that than the centre of gravity, it's "ballast".
 - "Added gargoyle to correct previous gargoyle" means that it grew on one, in answer to a lean.
 - Each note ends with a remark, which is the engineer's mood and not a measurement.
-- A sketch leans by the true angle, but its bump is drawn larger than life.
+- A sketch leans by the true angle, but its bump is drawn larger than life. Only its new pieces
+  are red, and a bridge's deck is blank so that they and the lost ones show against it.
 - A callout is left out only if there's no such piece, if every one is hidden behind other
   stonework, or if there's no gap for its words.
 - A drop of tea may miss the paper.

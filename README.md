@@ -75,5 +75,6 @@ on trust what each piece weighs, where that weight acts, and which wheels reach 
   gravity, span of wheels, weight and callouts are the building's. Each sketch shows its own trial.
 - Each callout's arrow ends on a part of what it names that's in view, and no arrow crosses its
   words. A callout is there if its subject is in plain view.
+- In a sketch, only new pieces are red, and new and lost ones contrast with any obstacle behind them.
 - As drawn, each joint is inside both of its pieces, and rolling wheels touch the road.
 - The same seed and rules give the same page, byte for byte, on one machine.

@@ -36,7 +36,7 @@ pub fn overhead(obstacle: Obstacle, west: F64, east: F64) -> List<Shape> {
   var shapes = List<Shape>()
   for x in [west, east - unit] {
     shapes += match obstacle.overhead {
-      :bridge => [solid(:tile, box(x, 0.0, x + unit, y))]
+      :bridge => pier(x, unit, y)
       :wires => [
         solid(:timber, box(x + unit * 0.3, 0.0, x + unit * 0.7, y + unit * 1.6)),
         line([vec(x - unit * 0.2, y + unit), vec(x + unit * 1.2, y + unit)]),
@@ -49,13 +49,18 @@ pub fn overhead(obstacle: Obstacle, west: F64, east: F64) -> List<Shape> {
     return shapes + [line(sag), line([vec(west, y), vec(east, y)]).inked(:ink, 1.5)]
   }
 
-  shapes.push(solid(:tile, box(west, y, east, y + unit * 1.6)))
-  for brick in 1..12 {
-    x = west + 2.0 * unit * F64(brick)
-    shapes.push(line([vec(x, y), vec(x, y + unit * 1.6)]))
-  }
+  // What's lost and what grows back are drawn over the deck, so it's left blank.
+  shapes + [solid(:paper, box(west, y, east, y + unit * 1.6))]
+}
 
-  shapes
+// One side of a bridge, in courses of stone.
+fn pier(west: F64, width: F64, height: F64) -> List<Shape> {
+  List.filled_by(8, course => {
+    solid(
+      :slate,
+      box(west, height * F64(course) / 8.0, west + width, height * F64(course + 1) / 8.0),
+    )
+  })
 }
 
 // A very small tractor, whose back is at `x`, on a rope from the front trailer.
