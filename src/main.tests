@@ -61,3 +61,11 @@ test "--print-rules doesn't put the standard rules over my own" with scenarios {
     expect refused.exit_code == 2
   })
 }
+
+test "a seed that's too large is refused, and the help doesn't promise otherwise" with scenarios {
+  with_tool(() => {
+    refused = run_command("9223372036854775808")
+    expect refused.exit_code == 2 and refused.stdout == "" and refused.stderr.contains("range")
+    expect not run_command("--help").stdout.contains("any whole number")
+  })
+}
