@@ -69,3 +69,15 @@ test "a seed that's too large is refused, and the help doesn't promise otherwise
     expect not run_command("--help").stdout.contains("any whole number")
   })
 }
+
+test "the help gives the first and last seeds that are accepted" with scenarios {
+  with_tool(() => {
+    help = run_command("--help").stdout
+    limits = help.words().filter_map(word => word.trim_chars(ascii_set(",;.")).to_int())
+    expect limits.size == 2
+    for (limit, outward) in [(limits[0], -1), (limits[1], 1)] {
+      expect run_command("--rules few --notes {limit}").exit_code == 0
+      expect run_command("--rules few --notes {i128(limit) + outward}").exit_code == 2
+    }
+  })
+}
