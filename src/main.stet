@@ -8,7 +8,7 @@ import ./rules
 
 // Tows a cathedral down a bumpy street, and draws the engineer's notebook as SVG.
 data Options {
-  seed: Int = 1,      // any whole number; it chooses the street and the stonework
+  seed: Int = 1,      // picks the street, from -9223372036854775808 to 9223372036854775807
   rules: cli.File?,   // what sprouts from what, in place of the standard rules
   out: cli.File?,     // save to this file, and don't print
   notes: Bool,        // give the notes as plain text, in place of the picture
