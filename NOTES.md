@@ -39,11 +39,11 @@
 - If no rule helps, nothing sprouts. "Found nothing in the rules that helped" means that every rule
   was tried on every piece that it applies to, in 360 random shapes, and none both had room and
   helped. A rarer shape may still turn up in a later trial.
-- A rule of up to three pieces fans out if its usual shapes have room less than 1 time in 5, on a
-  lone host. Its pieces then swing apart, and may lengthen, until each can be made out. Whether a
-  rule fans out depends on that rule alone, and no standard rule does.
+- A rule of up to three pieces fans out if its usual shapes have room less than 1 time in 5 on some
+  lone host, large or small, steep or flat. Its pieces then swing apart, and may lengthen, until each
+  can be made out. Whether a rule fans out depends on that rule alone, and no standard rule does.
 - The road, the trailers and the nave's body aren't free space. So a rule may go unused on a host
-  that's low down or sunk in the nave's roof.
+  that's low down or sunk in the nave's roof, and now and then on one that leans far over.
 - A buttress that's too high, or too near another wheel, keeps its wheel in the air. That wheel bears
   no weight.
 - A lone piece is "counterweight" only if it's on the raised side of the wheels' average position.

@@ -3,13 +3,18 @@
 import random
 import ./cathedral { Cathedral }
 import ./growth { least_room }
-import ./piece { Kind, Point, Scale, Shoot }
+import ./piece { Kind, Point, Shoot }
 import ./rules { Rule }
 import ./shoots { Layout, Site }
 
 const most_pieces = 3  // A longer rule may never fit.
 const tries = 100
-const enough_fits = 20  // The tightest of the standard rules fits about 40 times.
+const enough_fits = 20  // The tightest of the standard rules fits more than 30 times.
+
+// A building whose piece number `host` has free space around it.
+data Bench { building: Cathedral, host: Size }
+
+const benches: List<List<Bench>> = Kind.all.map(kind => benches_for(kind))
 
 // Returns a layout for each rule.
 pub fn layouts(rules: [Rule]) -> List<Layout> {
@@ -23,22 +28,21 @@ pub fn layouts(rules: [Rule]) -> List<Layout> {
 
 fn layout_for(rule: Rule) -> Layout {
   if rule.shoots.size > most_pieces { return :usual }
-  if often_fits(rule, 100) and often_fits(rule, shoots.smallest_scale) { :usual } else { :fanned }
+  if benches[Int(rule.from)].all(bench => often_fits(rule, bench)) { :usual } else { :fanned }
 }
 
-// Whether the rule's usual shapes have room often enough, on a lone host of about this size.
-fn often_fits(rule: Rule, scale: Scale) -> Bool {
-  var rng = random.new(1), fits = 0
-  (building, number) = in_the_open(rule.from, scale, edit rng)
+fn often_fits(rule: Rule, bench: Bench) -> Bool {
+  Bench { building, host: number } = bench
   host = building.pieces[number]
 
-  // For a `cut` rule, the lone piece stands in for the one that was lost.
+  // For a `cut` rule, the bench's piece stands in for the one that was lost.
   site = if rule.is_for_stump {
     Site { host: host.host, stump: number }
   } else {
     Site { host: number }
   }
 
+  var rng = random.new(1), fits = 0
   for _ in 0..tries {
     designed = shoots.design(building, site, rule.shoots, :usual, edit rng) else continue
 
@@ -54,16 +58,27 @@ fn often_fits(rule: Rule, scale: Scale) -> Bool {
   false
 }
 
-// Returns a building with a piece of this kind on a tall mast, and that piece's number. The nave
-// stays where it is.
-fn in_the_open(kind: Kind, scale: Scale, edit rng: random.Rng) -> (Cathedral, Size) {
+// The nave stays where it is. Any other kind goes on a tall mast, at its most awkward: large and
+// small, and at its steepest and flattest.
+fn benches_for(kind: Kind) -> List<Bench> {
   yard = Cathedral.new()
-  if kind == :nave { return (yard, 0) }
+  if kind == :nave { return [Bench { building: yard, host: 0 }] }
 
-  mast = Shoot { kind: :arch, along: 100, reach: Point { x: 760, y: 5000 }, scale }
-  masted = yard.with_shoots(1, [mast]) else panic("the mast is light")
-  top = masted.pieces.size - 1
-  lone =
-    shoots.design(masted, Site { host: top }, [kind], :usual, edit rng) else panic("there's room")
-  (masted.with_shoots(top, lone) else panic("no one piece outweighs the nave"), top + 1)
+  var rng = random.new(1), found = List<Bench>()
+  for scale in [100, shoots.smallest_scale] {
+    mast = Shoot { kind: :arch, along: 100, reach: Point { x: 760, y: 5000 }, scale }
+    masted = yard.with_shoots(1, [mast]) else panic("the mast is light")
+    top = masted.pieces.size - 1
+    var shapes = List.filled_by(60, _ => {
+      shoots.design(masted, Site { host: top }, [kind], :usual, edit rng) else panic("there's room")
+    })
+
+    shapes.sort_by(lone => F64(lone[0].reach.y).atan2(F64(lone[0].reach.x.abs())))
+    for lone in [shapes[0], shapes[shapes.size - 1]] {
+      building = masted.with_shoots(top, lone) else panic("no one piece outweighs the nave")
+      found.push(Bench { building, host: top + 1 })
+    }
+  }
+
+  found
 }

@@ -82,9 +82,10 @@ fn with_free_host(kind: Kind, edit rng: Rng) -> Cathedral {
   limb = Shoot { kind: :arch, along: 100, reach, scale: rng.between(62, 100) }
   bare = Cathedral.new().with_shoots(1, [limb]) else panic("it fell")
   book: List<Rule> = [Rule { is_for_stump: false, from: :arch, shoots: [kind] }]
-  proposal =
-    propose(bare, book, buds(bare, book, [:usual], 2)[0], edit rng) else panic("there's room")
-  proposal.building
+  loop {
+    proposal = propose(bare, book, buds(bare, book, [:usual], 2)[0], edit rng) else continue
+    return proposal.building
+  }
 }
 
 // Returns a building with room for a rule that starts with `from`, and the number of that piece.
@@ -162,17 +163,24 @@ test "every rule of up to three pieces can grow in free space, and each piece ca
   expect book.filter(rule => not can_grow(rule, edit rng)).map(rule => rule.text()).is_empty()
 }
 
+fn check_fans(rule: Rule, seed: Int) {
+  var rng = random.new(seed)
+  (building, bud) = free_bud(rule, :fanned, edit rng)
+  for _ in 0..10 {
+    proposal = propose(building, [rule], bud, edit rng) else continue
+    expect can_be_made_out(proposal)
+  }
+}
+
 test "whenever pieces fan out, each can be made out" (
   seed: Int,
   is_for_stump: Bool,
   from: Kind,
   kinds: books.ShortList,
 ) {
-  var rng = random.new(seed)
-  rule = Rule { is_for_stump: is_for_stump and from != :nave, from, shoots: kinds }
-  (building, bud) = free_bud(rule, :fanned, edit rng)
-  for _ in 0..10 {
-    proposal = propose(building, [rule], bud, edit rng) else continue
-    expect can_be_made_out(proposal)
-  }
+  check_fans(Rule { is_for_stump: is_for_stump and from != :nave, from, shoots: kinds }, seed)
+}
+
+test "a gargoyle isn't hidden under the haunch of a rising buttress" {
+  check_fans(rulebook.parse("rose -> buttress buttress gargoyle")[0], 13)
 }

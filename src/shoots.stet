@@ -60,7 +60,8 @@ pub fn design(
   shoots
 }
 
-// Lets a piece swing further and further, until it stands out from its host and its siblings.
+// Lets a piece swing further and further, until it stands out from its host and its siblings. It
+// also keeps off the piece that bears its host, which is close by even in the open air.
 fn fanned_shape(
   building: Cathedral,
   host_number: Size,
@@ -79,6 +80,7 @@ fn fanned_shape(
     shoot = shape(building, host, stump, kind, side, swing, edit rng)
     piece = host.bear(host_number, shoot)
     if is_clear_of_road(piece)
+        and room_among([building.pieces[host.host]], piece) >= 0.0
         and stands_out(piece, host)
         and siblings.all(sibling => stands_out(piece, sibling)) {
       return shoot
@@ -205,22 +207,21 @@ pub fn room_among(others: [Piece], piece: Piece, host: Size? = none) -> F64 {
 // Whether `piece` can be made out, though `other` is drawn in front of it.
 fn stands_out(piece: Piece, other: Piece) -> Bool {
   margin = 60.0
+  (middle, root, tip) = (heart(piece), Vec.of(other.root), Vec.of(other.tip))
 
-  // An arch's bow, a gargoyle's wing and a buttress's haunch lie well off the spine.
+  // An arch's bow, a gargoyle's wing and a buttress's haunch lie well off the spine. The haunch of
+  // a rising buttress fills the corner below it, too.
   spread = if other.kind is :arch | :gargoyle | :buttress { 1.4 } else { 0.5 }
-  (middle, root) = (heart(piece), Vec.of(other.root))
+  corner = if other.kind == :buttress { vec(tip.x, min(root.y, tip.y)) } else { tip }
   room_among([other], piece) >= 0.0
-    and [Vec.of(other.tip), heart(other)].all(
+    and [tip, heart(other), corner].all(
       end => middle.distance_to_segment(root, end) >= spread * F64(other.girth()) + margin
     )
     and middle.minus(heart(other)).length() >= F64(other.girth() + piece.girth()) / 2.0 + margin
 }
 
-// The middle of what's drawn. A bell hangs below its bracket, and a pier below its buttress.
+// The middle of what's drawn. A bell hangs below its bracket.
 fn heart(piece: Piece) -> Vec {
-  match piece.kind {
-    :bell => Vec.of(piece.point_at(82)).minus(vec(0.0, 0.65 * F64(piece.girth())))
-    :buttress => Vec.of(piece.centre())
-    else => Vec.of(piece.point_at(55))
-  }
+  if piece.kind != :bell { return Vec.of(piece.centre()) }
+  Vec.of(piece.point_at(82)).minus(vec(0.0, 0.65 * F64(piece.girth())))
 }
