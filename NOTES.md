@@ -4,7 +4,7 @@
 - Should a buttress leave a stump more often? One that slopes down never reaches above its host, so
   it's lost only with its host, and leaves none. A `cut buttress` rule therefore needs a buttress
   that has fanned upward, as those of `arch -> buttress buttress buttress` do. The standard rules
-  have none, so their `cut buttress` line always shows ×0. Mending that would change their buildings.
+  have none, so their `cut buttress` line always shows ×0. A cure would change their buildings.
 
 ## Rules that must always hold
 1. The building has its weight over its wheels.
