@@ -1,28 +1,49 @@
 # Notes
 
 ## Open questions about the spec
-- Should a buttress leave a stump more often? One that slopes down never reaches above its host, so
-  it's lost only with its host, and leaves none. A `cut buttress` rule therefore needs a buttress
-  that has fanned upward, as those of `arch -> buttress buttress buttress` do. The standard rules
-  have none, so their `cut buttress` line always shows ×0. A cure would change their buildings.
+- Does size matter at the first three bumps? They're to be treated as the first three trials always
+  were, but a bump above its range is to get more pieces. I took both to apply: the engineer tries
+  the next rule in the book first, and the usual aim of one piece is scaled up like any other. So a
+  60 cm pothole at the start aims for two.
+- Should a lean have a limit? None was given, so a very big bump can lean a tall building with a
+  short wheelbase by more than 90°. The note and the sketch give that angle, and it carries on.
 
 ## Rules that must always hold
 1. The building has its weight over its wheels.
 2. Every piece is attached, and the bishop's nave is never lost.
 3. Every branch comes from one of my rules, and answers a real lean or a real pruning.
 4. The notes tell the truth.
-5. A bridge or a wire cuts what's in its way, and with the standard rules it comes back bushier.
-6. The same seed and rules give the same page.
-7. `--out` never overwrites the file that `--rules` names.
+5. A bridge or a wire cuts what's in its way, and with the standard rules it comes back bushier
+   while the stone lasts.
+6. The same seed, rules and street give the same page.
+7. `--out` never overwrites the file that `--rules` or `--street` names.
 8. No rule of three pieces or fewer is impossible to use: it can grow on a host or stump that has
    free space around it.
-9. With the standard rules, each seed keeps giving the same building and the same notes.
+9. With the standard rules and no street file, each seed keeps giving the same building and notes.
 10. Every callout points at what it names, and no arrow crosses a callout's words.
+11. A street file's hazards are met in order, and a figure that it gives is used exactly.
+12. Changing, adding or removing hazards from some line on never changes the trials before that
+    line: they have the same building and the same notes.
+13. A printed street, given back with the same seed and rules, gives the same page, byte for byte.
+14. No journey builds more than 1,000 new pieces, counting any that are later lost. A trial that
+    this stops or cuts short says "Out of stone.", and doesn't blame the rules.
+15. The page has one sketch and one note for each hazard, and none overlaps another or runs off it.
+16. In the large drawing, each gargoyle can be told from the one that it sits on.
 
 ## Other rules that a user would notice
-- A street has 14 hazards. The first is a pothole, and two bridges and one set of wires come among
-  trials 6 to 13. Each of those is set to the height of the building that meets it, but never so low
-  as to touch the cathedral that left the yard.
+- A seed's own street has 14 hazards. The first is a pothole, and two bridges and one set of wires
+  come among trials 6 to 13.
+- A bridge or wire with no height given is set to the height of the building that meets it, but
+  never so low as to touch the cathedral that left the yard. Nor is it set above 999.9 m, since the
+  printed street couldn't then be given back.
+- A street's figure is plain digits, with no sign or unit. `--print-rules` reads neither file.
+- The aim for a bump above its range is rounded to the nearest piece. It's only an aim: the engineer
+  still stops when nothing more helps. A bump below its range gets the usual aim.
+- When stone is short, a smaller rule may be used in place of one that needs too much. "Out of
+  stone." means that growth stopped where there was too little for any rule that applied, or for a
+  use that had room and would have served.
+- A buttress that slopes down is lost only with its host, and leaves no stump. So a `cut buttress`
+  rule needs one that has fanned upward, and the standard `cut buttress` line always shows ×0.
 - A rare street opens differently from the spec's story: on about 1 in 400, such as 878 and 1810, the
   third trial isn't the spire's two buttresses, since none was found that had room and helped.
 - The cathedral is seen from the side, with west on the left. Any bump leans it toward the side where
@@ -49,9 +70,12 @@
 - A lone piece is "counterweight" only if it's on the raised side of the wheels' average position.
   If it helps from the low side, by lying nearer to that than the centre of gravity, it's "ballast".
 - "Added gargoyle to correct previous gargoyle" means that it grew on one, in answer to a lean.
-- Each note ends with a remark, which is the engineer's mood and not a measurement.
+- Each note ends with a remark, which is the engineer's mood and not a measurement. The mood and the
+  handwriting go by the trial's number, however long the street is.
 - A sketch leans by the true angle, but its bump is drawn larger than life. Only its new pieces
   are red, and a bridge's deck is blank so that they and the lost ones show against it.
+- A bridge or wire that's far above the building is sketched lower, with a break in its supports.
+  The caption gives its true height.
 - A callout is left out only if there's no such piece, if every one is hidden behind other
   stonework, or if there's no gap for its words.
 - A drop of tea may miss the paper.
