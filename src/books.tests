@@ -1,6 +1,7 @@
-// Books of rules that several modules' tests use.
+// Books of rules, and streets, that several modules' tests use.
 import ./piece { Kind }
 import ./rules { Rule }
+import ./street { Hazard }
 
 // On street 2, this can't lose its spires to the wires of trial 12 and stay up. Such journeys are
 // rare: if growth changes, search books with no buttresses for "went round".
@@ -41,3 +42,6 @@ pub fn edited(first: Kind, edits: Edits) -> List<Rule> {
 
   book
 }
+
+// Any hazards, but few enough that a journey is quick.
+pub type ShortStreet = List<Hazard> where 1 <= it.size <= 7

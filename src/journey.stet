@@ -8,12 +8,12 @@ import ./growth { Sprouting, is_grown }
 import ./piece { Piece }
 import ./rules { Rule }
 import ./shoots { Layout }
-import ./street { Bump, Lean }
+import ./street { Bump, BumpSize, Hazard, Height, Lean, Street }
 
-// In each of these first trials, the engineer tries the next rule in the book.
-const opening_trials = 3
+// At each of these first bumps, the engineer tries the next rule in the book.
+const opening_bumps = 3
 
-pub data Wobble { bump: Bump, size: Int, lean: Lean }
+pub data Wobble { bump: Bump, size: BumpSize, lean: Lean }
 
 pub type Event =
   | wobbled(Wobble)
@@ -32,25 +32,28 @@ pub data Trial {
 pub fn Trial.added(self) -> [Piece] { @after.pieces[@before.pieces.size..] }
 
 // The bigger it gets, the more the engineer thinks it needs.
-fn pieces_wanted(number: Int, building: Cathedral) -> Int {
-  if number <= opening_trials { 1 } else { 3 + building.standing().size * 2 / 5 }
+fn pieces_wanted(bumps_met: Size, building: Cathedral) -> Int {
+  if bumps_met < opening_bumps { 1 } else { 3 + building.standing().size * 2 / 5 }
 }
 
 fn wobble(
   number: Int,
   before: Cathedral,
   bump: Bump,
+  given_size: BumpSize?,
+  bumps_met: Size,
   rules: [Rule],
   layouts: [Layout],
   edit rng: Rng,
 ) -> Trial {
   claim result.number == number and result.before == before and is_true_record(result, rules)
-  claim spares_the_yard(result.event)
+  claim spares_the_yard(result.event) and is_meeting(result.event, :underfoot(bump, given_size))
 
-  size = rng.between(bump.least, bump.most)
+  drawn_size = rng.between(bump.least, bump.most)
+  size: BumpSize = given_size else drawn_size
   lean = street.lean_at(before.balance(), size)
-  favourite: Size? = if number <= opening_trials { number - 1 } else { none }
-  wanted = pieces_wanted(number, before)
+  favourite: Size? = if bumps_met < opening_bumps { bumps_met } else { none }
+  wanted = pieces_wanted(bumps_met, before)
   grown = growth.answer_lean(before, rules, layouts, lean.side, wanted, favourite, edit rng)
   event = Event.wobbled(Wobble { bump, size, lean })
   Trial { number, event, before, after: grown.building, sproutings: grown.sproutings }
@@ -60,14 +63,15 @@ fn duck(
   number: Int,
   before: Cathedral,
   overhead: Overhead,
+  height: Height?,
   rules: [Rule],
   layouts: [Layout],
   edit rng: Rng,
 ) -> Trial {
   claim result.number == number and result.before == before and is_true_record(result, rules)
-  claim spares_the_yard(result.event)
+  claim spares_the_yard(result.event) and is_meeting(result.event, :overhead(overhead, height))
 
-  obstacle = street.obstacle_for(overhead, before, edit rng)
+  obstacle = street.obstacle_for(overhead, height, before, edit rng)
   unchanged = Trial { number, event: :cleared(obstacle), before, after: before, sproutings: [] }
   cut = before.pruned(obstacle) else return Trial { ..unchanged, event: :went_round(obstacle) }
   var lost = List<Size>()
@@ -90,9 +94,20 @@ fn duck(
   }
 }
 
-pub fn tow(seed: Int, rules: [Rule]) -> List<Trial> uses nothing {
-  claim result.size == street.trial_count
+// Goes down the street that's given, or else the seed's own. Whatever the seed could choose is
+// drawn from it even if it's given, so that writing a choice down doesn't change what happens next.
+pub fn tow(seed: Int, rules: [Rule], given: Street? = none) -> List<Trial> uses nothing {
+  claim result.size == if given is some(hazards) { hazards.size } else { street.usual_length }
   claim every index, trial in result { trial.number == index + 1 and is_true_record(trial, rules) }
+
+  // Each trial meets the street's next hazard. On the seed's own, every bump is of a usual size.
+  claim if given is some(hazards) {
+    every index, trial in result { is_meeting(trial.event, hazards[index]) }
+  } else {
+    every trial in result {
+      if trial.event is :wobbled(met) { met.bump.least <= met.size <= met.bump.most }
+    }
+  }
 
   // No bridge or wire is low enough to touch the cathedral that left the yard.
   claim every trial in result { spares_the_yard(trial.event) }
@@ -106,16 +121,21 @@ pub fn tow(seed: Int, rules: [Rule]) -> List<Trial> uses nothing {
 
   layouts = fanning.layouts(rules)
   var rng = random.new(seed), building = Cathedral.new(), trials = List<Trial>()
-  for index, hazard in street.lay_out(edit rng) {
+  drawn = street.lay_out(edit rng)
+  hazards = given else drawn
+  for index, hazard in hazards {
     invariant trials.size == index
     invariant has_no_strays(building.pieces, rules)
     invariant building == if index == 0 { Cathedral.new() } else { trials[index - 1].after }
     invariant every at, done in trials { done.number == at + 1 and is_true_record(done, rules) }
     invariant if index > 0 { trials[0].before == Cathedral.new() }
 
+    bumps_met = hazards[..index].count(earlier => earlier is :underfoot(_, _))
     trial = match hazard {
-      :underfoot(bump) => wobble(index + 1, building, bump, rules, layouts, edit rng)
-      :overhead(overhead) => duck(index + 1, building, overhead, rules, layouts, edit rng)
+      :underfoot(bump, size) =>
+        wobble(index + 1, building, bump, size, bumps_met, rules, layouts, edit rng)
+      :overhead(overhead, height) =>
+        duck(index + 1, building, overhead, height, rules, layouts, edit rng)
     }
 
     proof adds_no_strays(trial, rules)
@@ -145,10 +165,26 @@ spec fn is_true_record(trial: Trial, rules: [Rule]) -> Bool {
   }
 }
 
+// It's this hazard, with the figure that was given. If none was, a bump is of a usual size.
+spec fn is_meeting(event: Event, hazard: Hazard) -> Bool {
+  match event {
+    :wobbled(wobble) => hazard is :underfoot(bump, size)
+      and wobble.bump == bump
+      and if size is some(given) {
+        wobble.size == given
+      } else {
+        bump.least <= wobble.size <= bump.most
+      }
+    :pruned(obstacle, _) | :cleared(obstacle) | :went_round(obstacle) => hazard
+        is :overhead(overhead, height)
+      and obstacle.overhead == overhead
+      and if height is some(given) { obstacle.clearance == 10 * given }
+  }
+}
+
 // It's the lean that such a bump gives this building, and it's toward the side with the weight.
 spec fn is_real_lean(building: Cathedral, wobble: Wobble) -> Bool {
-  wobble.bump.least <= wobble.size <= wobble.bump.most
-    and wobble.lean == street.lean_at(building.balance(), wobble.size)
+  wobble.lean == street.lean_at(building.balance(), wobble.size)
     and (wobble.lean.side == :west) == (excess(building.pieces) < 0)
 }
 

@@ -58,7 +58,6 @@ fn audit_event(trial: Trial) {
   match trial.event {
     :wobbled(wobble) => {
       expect wobble.lean.tenths > 0 and (wobble.lean.side == :west) == (list_of(before) < 0.0)
-      expect wobble.bump.least <= wobble.size <= wobble.bump.most
       expect leans_by(before, wobble.size, F64(wobble.lean.tenths) / 10.0)
     }
     :pruned(obstacle, lost) => {
@@ -76,18 +75,31 @@ fn audit_event(trial: Trial) {
   expect trial.after.pieces[..before.size] == expected
 }
 
-fn hazard_of(trial: Trial) -> street.Hazard {
+fn audit_hazard(trial: Trial, hazard: Hazard) {
   match trial.event {
-    :wobbled(wobble) => :underfoot(wobble.bump)
-    :pruned(met, _) | :cleared(met) | :went_round(met) => :overhead(met.overhead)
+    :wobbled(wobble) => {
+      is_usual = wobble.bump.least <= wobble.size <= wobble.bump.most
+      expect hazard == :underfoot(wobble.bump, wobble.size)
+        or (hazard == :underfoot(wobble.bump, none) and is_usual)
+    }
+    :pruned(met, _) | :cleared(met) | :went_round(met) => {
+      expect met.clearance % 10 == 0
+      expect hazard == :overhead(met.overhead, met.clearance / 10)
+        or hazard == :overhead(met.overhead, none)
+    }
   }
 }
 
 fn audit(seed: Int, trials: [Trial], rules: [Rule]) {
   var rng = random.new(seed)
-  expect trials.map(trial => hazard_of(trial)) == street.lay_out(edit rng)
-  expect trials.size == street.trial_count
+  expect trials.size == 14
+  audit_along(street.lay_out(edit rng), trials, rules)
+}
+
+fn audit_along(hazards: [Hazard], trials: [Trial], rules: [Rule]) {
+  expect trials.size == hazards.size
   for index, trial in trials {
+    audit_hazard(trial, hazards[index])
     expect trial.number == index + 1
     expect trial.before == if index == 0 { Cathedral.new() } else { trials[index - 1].after }
     audit_building(trial.after.pieces)
@@ -205,7 +217,7 @@ test "it goes round whatever would take its only prop" (seed: Int, overhead: Ove
   heavy = propped?.with_shoots(0, [Shoot { ..prop, leg: 100 }]) else panic("it fell")
   var rng = random.new(seed)
   rules = rulebook.standard()
-  trial = duck(6, heavy, overhead, rules, fanning.layouts(rules), edit rng)
+  trial = duck(6, heavy, overhead, none, rules, fanning.layouts(rules), edit rng)
   expect trial.event is :went_round(_) and trial.after == heavy and trial.sproutings.is_empty()
 }
 
@@ -235,4 +247,27 @@ test "edited rules pass the audit too" (seed: Int, first: Kind, edits: books.Edi
   set_time_limit(120s)
   rules = books.edited(first, edits)
   audit(seed, tow(seed, rules), rules)
+}
+
+test "a street of my own passes the audit" (seed: Int, hazards: books.ShortStreet) {
+  set_time_limit(120s)
+  rules = rulebook.standard()
+  audit_along(hazards, tow(seed, rules, hazards), rules)
+}
+
+test "the first three bumps tell the story, wherever they come" {
+  (bump, high) = (Hazard.underfoot(:kerb, none), Hazard.overhead(:bridge, 9999))
+  trials = tow(each(1..=4), rulebook.standard(), [high, high, bump, high, bump, high, bump, bump])
+  expect [2, 4, 6].map(index => trials[index].sproutings.map(used => used.rule)) == [[0], [1], [2]]
+  expect trials[7].added().size >= 5
+}
+
+test "what comes later in a street never changes the trials before it" (
+  seed: Int,
+  hazards: books.ShortStreet,
+  kept: u8,
+) {
+  set_time_limit(120s)
+  (rules, count) = (rulebook.standard(), 1 + Int(kept) % hazards.size)
+  expect tow(seed, rules, copy hazards[..count]) == tow(seed, rules, hazards)[..count]
 }

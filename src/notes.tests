@@ -147,8 +147,8 @@ fn check_facts(seed: Int, trials: [Trial]) {
     facts = notes[index].facts.map(fact => fact.lower_ascii())
     (before, after) = (trials[index].before.pieces, trials[index].after.pieces)
     match hazard {
-      :underfoot(bump) => check_wobble(facts, bump, before, after)
-      :overhead(overhead) => check_ducking(facts, overhead, before, after)
+      :underfoot(bump, _) => check_wobble(facts, bump, before, after)
+      :overhead(overhead, _) => check_ducking(facts, overhead, before, after)
     }
   }
 

@@ -3,7 +3,7 @@ import random { Rng }
 import ./cathedral { Balance, Cathedral, Obstacle, Overhead, is_in_way }
 import ./piece { Side }
 
-// Each has a depth or a height, in centimetres, from `least` to `most`.
+// Each has a depth or a height, in centimetres, which is usually from `least` to `most`.
 pub table Bump | noun: Str        | least: Int | most: Int {
   pothole      | "pothole"        | 12         | 30
   cobbles      | "cobbles"        | 5          | 12
@@ -13,36 +13,53 @@ pub table Bump | noun: Str        | least: Int | most: Int {
   hump         | "road hump"      | 10         | 25
 }
 
-pub const trial_count = 14
+pub const usual_length = 14
+pub const longest = 20
 
-pub type Hazard = underfoot(Bump) | overhead(Overhead)
+pub type BumpSize = Int where 1 <= it <= 100   // in centimetres
+pub type Height = Int where 240 <= it <= 9999  // in tenths of a metre
 
-// Returns the street's hazards in order. It starts with a pothole, and has three things overhead,
-// once there's been time to grow into them.
-pub fn lay_out(edit rng: Rng) -> List<Hazard> {
-  claim result.size == trial_count
+// A figure that's left out is chosen on the way.
+pub type Hazard = underfoot(Bump, size: BumpSize?) | overhead(Overhead, height: Height?)
+pub type Street = List<Hazard> where 1 <= it.size <= longest
 
-  var hazards: List<Hazard> = [:underfoot(:pothole)]
-  while hazards.size < trial_count {
-    hazard = Hazard.underfoot(rng.choice(Bump.all) else panic("there are bumps"))
+// Returns the seed's own street. It starts with a pothole, and has three things overhead, once
+// there's been time to grow into them.
+pub fn lay_out(edit rng: Rng) -> Street {
+  claim result.size == usual_length
+
+  var hazards: List<Hazard> = [:underfoot(:pothole, none)]
+  while hazards.size < usual_length {
+    hazard = Hazard.underfoot(rng.choice(Bump.all) else panic("there are bumps"), none)
     if not hazards.last_items(3).has(hazard) { hazards.push(hazard) }
   }
 
   // The first is a bridge, since there may be nothing pointed up there yet.
   var overheads: List<Overhead> = [:bridge, :wires, :bridge]
   if rng.chance(0.5) { overheads.swap(1, 2) }
-  for index, overhead in overheads { hazards[5 + 3 * index + rng.below(2)] = :overhead(overhead) }
+  for index, overhead in overheads {
+    hazards[5 + 3 * index + rng.below(2)] = :overhead(overhead, none)
+  }
+
   hazards
 }
 
-// The street is out to get the engineer: each obstacle is set just low enough to strike a fair
-// share of the pieces that it can. But it always clears the cathedral that left the yard.
-pub fn obstacle_for(overhead: Overhead, building: Cathedral, edit rng: Rng) -> Obstacle {
+// The street is out to get the engineer: unless its height is given, each obstacle is set just low
+// enough to strike a fair share of the pieces that it can. But it always clears the cathedral that
+// left the yard.
+pub fn obstacle_for(
+  overhead: Overhead,
+  height: Height?,
+  building: Cathedral,
+  edit rng: Rng,
+) -> Obstacle {
   claim result.overhead == overhead
   claim every piece in Cathedral.new().pieces { not is_in_way(piece, result) }
 
   lowest = Obstacle { overhead, clearance: Cathedral.new().height() + 50 }
   percent = if overhead == :bridge { rng.between(10, 17) } else { rng.between(22, 36) }
+  if height is some(given) { return Obstacle { overhead, clearance: 10 * given } }
+
   tops =
     building.standing().filter(piece => lowest.strikes(piece)).map(piece => piece.top()).sorted()
   if tops.is_empty() { return lowest }

@@ -30,8 +30,8 @@ test "a street starts with a pothole, and has two bridges and wires among trials
 ) {
   var rng = random.new(seed)
   hazards = lay_out(edit rng)
-  expect hazards.size == 14 and hazards[0] == :underfoot(:pothole)
-  expect hazards.count(hazard => hazard is :overhead(_)) == 3
-  expect hazards[5..13].count(hazard => hazard is :overhead(:bridge)) == 2
-  expect hazards[5..13].count(hazard => hazard is :overhead(:wires)) == 1
+  expect hazards.size == 14 and hazards[0] == :underfoot(:pothole, none)
+  expect hazards.count(hazard => hazard is :overhead(_, none)) == 3
+  expect hazards[5..13].count(hazard => hazard is :overhead(:bridge, _)) == 2
+  expect hazards[5..13].count(hazard => hazard is :overhead(:wires, _)) == 1
 }
