@@ -198,7 +198,11 @@ spec fn is_built(piece: Piece, host: Int, shoot: Shoot) -> Bool {
     and piece.leg == shoot.leg
 }
 
-pub type Overhead = bridge | wires
+pub table Overhead | noun: Str {
+  bridge           | "low bridge"
+  wires            | "tram wires"
+}
+
 pub data Obstacle { overhead: Overhead, clearance: Int }
 
 // A bridge stops everything. Wires ride up over what's blunt, and catch on what's pointed.

@@ -118,8 +118,7 @@ fn Engineer.wobble_facts(edit self, trial: Trial, wobble: Wobble) -> List<Text> 
 }
 
 fn sighting(obstacle: Obstacle) -> Text {
-  name = if obstacle.overhead == :bridge { "Low bridge" } else { "Tram wires" }
-  "{name} at {metres(obstacle.clearance)}."
+  "{capitalised(obstacle.overhead.noun)} at {metres(obstacle.clearance)}."
 }
 
 fn pruning_facts(obstacle: Obstacle, lost: Int, regrown: Int) -> List<Text> {

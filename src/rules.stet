@@ -1,4 +1,5 @@
 // The rules that say what sprouts from what, and the text that they're written in.
+import ./lines
 import ./piece { Kind }
 
 pub const standard_text: Str = embed "standard.rules"
@@ -47,14 +48,13 @@ fn parse_rule(line: Str) -> Rule {
   Rule { is_for_stump, from, shoots }
 }
 
-// Each line has one rule or none, and # starts a comment. A line ends with LF, CR LF or CR.
+// Each line has one rule or none.
 pub fn parse(text: Str) -> List<Rule> {
-  with_unix_ends = text.replace("\r\n", "\n").replace("\r", "\n")
   var rules = List<Rule>()
-  for index, line in with_unix_ends.trim_prefix("\u{feff}").lines() {
-    (code, _) = line.cut('#')
-    if code.is_blank() { continue }
-    rules.push(parse_rule(code) catch mistake { fail BadRule { line_number: index + 1, mistake } })
+  for line in lines.with_code(text) {
+    rules.push(parse_rule(line.code) catch mistake {
+      fail BadRule { line_number: line.number, mistake }
+    })
   }
 
   rules
