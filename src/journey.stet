@@ -31,9 +31,11 @@ pub data Trial {
 
 pub fn Trial.added(self) -> [Piece] { @after.pieces[@before.pieces.size..] }
 
-// The bigger it gets, the more the engineer thinks it needs.
-fn pieces_wanted(bumps_met: Size, building: Cathedral) -> Int {
-  if bumps_met < opening_bumps { 1 } else { 3 + building.standing().size * 2 / 5 }
+// The bigger it gets, the more the engineer thinks it needs. A bump above its usual range calls for
+// more in proportion, to the nearest piece.
+fn pieces_wanted(bumps_met: Size, building: Cathedral, bump: Bump, size: BumpSize) -> Int {
+  usual = if bumps_met < opening_bumps { 1 } else { 3 + building.standing().size * 2 / 5 }
+  if size <= bump.most { usual } else { (usual * size + bump.most / 2) / bump.most }
 }
 
 fn wobble(
@@ -53,7 +55,7 @@ fn wobble(
   size: BumpSize = given_size else drawn_size
   lean = street.lean_at(before.balance(), size)
   favourite: Size? = if bumps_met < opening_bumps { bumps_met } else { none }
-  wanted = pieces_wanted(bumps_met, before)
+  wanted = pieces_wanted(bumps_met, before, bump, size)
   grown = growth.answer_lean(before, rules, layouts, lean.side, wanted, favourite, edit rng)
   event = Event.wobbled(Wobble { bump, size, lean })
   Trial { number, event, before, after: grown.building, sproutings: grown.sproutings }

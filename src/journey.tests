@@ -271,3 +271,21 @@ test "what comes later in a street never changes the trials before it" (
   (rules, count) = (rulebook.standard(), 1 + Int(kept) % hazards.size)
   expect tow(seed, rules, copy hazards[..count]) == tow(seed, rules, hazards)[..count]
 }
+
+test "the aim is in proportion to a bump's size, once that's above its range" (
+  bump: Bump,
+  size: BumpSize,
+) {
+  (bumps_met, usual) = each((0, 1), (2, 1), (3, 3))
+  exact = F64(usual) * max(1.0, F64(size) / F64(bump.most))
+  expect (F64(pieces_wanted(bumps_met, Cathedral.new(), bump, size)) - exact).abs() <= 0.500001
+}
+
+// The last use of a rule may overshoot the aim by a piece. Now and then the engineer stops short,
+// as on street 4, where any more would overdo the correction.
+test "a 60 cm pothole gets twice as many pieces as a 30 cm one" {
+  (size, aim) = each((1, 5), (30, 5), (60, 10))
+  hazards = List.filled(3, Hazard.underfoot(:pothole, 20)) + [:underfoot(:pothole, size)]
+  counts = List.filled_by(20, index => tow(index + 1, rulebook.standard(), hazards)[3].added().size)
+  expect counts.all(count => count <= aim + 1) and counts.count(count => count >= aim) >= 19
+}
