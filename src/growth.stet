@@ -8,6 +8,9 @@ import ./rules { Rule }
 import ./shoots { Layout, Site }
 import ./vec { vec }
 
+// How many new pieces a journey may build, counting any that are later lost.
+const stone = 1000
+
 const proposals_per_choice = 60
 const patience = 6  // how many choices in a row may come to nothing
 pub const least_room = -30.0
@@ -18,12 +21,23 @@ const ample_room = 350.0
 pub data Sprouting { rule: Size, site: Site, first: Size }
 
 // A building, and the sproutings that led to it in this trial.
-pub data Growth { building: Cathedral, sproutings: List<Sprouting> = [] }
+pub data Growth {
+  building: Cathedral,
+  sproutings: List<Sprouting> = [],
+  is_out_of_stone: Bool = false,  // Want of stone stopped the growth, or cut it short.
+}
+
+type Outcome = grew | found_nothing | out_of_stone
 
 data Proposal { building: Cathedral, sprouting: Sprouting, score: F64 }
 
 // A place and a rule that applies there.
 data Bud { site: Site, rule: Size, layout: Layout, least_room: F64 = least_room }
+
+// Lost pieces stay in the building's list, so they count too.
+fn has_stone_for(building: Cathedral, rule: Rule) -> Bool {
+  building.pieces.size + rule.shoots.size <= cathedral.yard_pieces + stone
+}
 
 // Returns true if going from `before` to `after` works against a lean toward `low_side`, by a
 // wheel on that side or by weight on the other.
@@ -124,15 +138,20 @@ fn propose(building: Cathedral, rules: [Rule], bud: Bud, edit rng: Rng) -> Propo
   }
 }
 
-// Tries some of the buds, and grows the best that's acceptable. Returns false if none was.
-fn Growth.sprout_one(edit self, rules: [Rule], choices: [Bud], aim: Aim, edit rng: Rng) -> Bool {
+// Tries some of the buds, and grows the best that's acceptable, of those that there's stone for.
+fn Growth.sprout_one(edit self, rules: [Rule], choices: [Bud], aim: Aim, edit rng: Rng) -> Outcome {
   proved require all_apply(choices, @building.pieces, rules)
-  claim if not result { self == old self }
-  claim if result {
+  claim if result != :grew { self == old self }
+  claim if result == :grew {
     is_step(old self, self, choices, rules)
       and aim.is_served((old @building).pieces, @building.pieces)
   }
 
+  if not choices.is_empty() and not choices.any(bud => has_stone_for(@building, rules[bud.rule])) {
+    return :out_of_stone
+  }
+
+  var failure = Outcome.found_nothing
   for _ in 0..patience {
     var best: Proposal? = none
     for _ in 0..proposals_per_choice {
@@ -142,44 +161,54 @@ fn Growth.sprout_one(edit self, rules: [Rule], choices: [Bud], aim: Aim, edit rn
           and aim.is_served(@building.pieces, kept.building.pieces)
       }
 
-      bud = rng.choice(choices) else return false
+      bud = rng.choice(choices) else return :found_nothing
       proposal = propose(@building, rules, bud, edit rng) else continue
       is_best = best is not some(rival) or proposal.score > rival.score
-      if is_best and aim.accepts(@building, proposal.building) { best = proposal }
+      if not (is_best and aim.accepts(@building, proposal.building)) { continue }
+      if has_stone_for(@building, rules[bud.rule]) {
+        best = proposal
+      } else {
+        failure = :out_of_stone
+      }
     }
 
     if take best is some(chosen) {
       @sproutings.push(chosen.sprouting)
       @building = chosen.building
-      return true
+      return :grew
     }
   }
 
-  false
+  failure
 }
 
 // Tries each bud in turn until one grows, since `sprout_one` can miss a few good ones among many.
 // It has its own random numbers, so what it finds depends only on the building and the rules.
-fn Growth.sprout_anywhere(edit self, rules: [Rule], choices: [Bud], aim: Aim) -> Bool {
+fn Growth.sprout_anywhere(edit self, rules: [Rule], choices: [Bud], aim: Aim) -> Outcome {
   proved require all_apply(choices, @building.pieces, rules)
-  claim if not result { self == old self }
-  claim if result {
+  claim if result != :grew { self == old self }
+  claim if result == :grew {
     is_step(old self, self, choices, rules)
       and aim.is_served((old @building).pieces, @building.pieces)
   }
 
-  var rng = random.new(1)
+  var rng = random.new(1), failure = Outcome.found_nothing
   for bud in choices {
     is_repeated_line = rules.find(rules[bud.rule]) != bud.rule
-    if not is_repeated_line and @sprout_one(rules, [bud], aim, edit rng) { return true }
+    if is_repeated_line { continue }
+    match @sprout_one(rules, [bud], aim, edit rng) {
+      :grew => return :grew
+      :out_of_stone => failure = :out_of_stone
+      :found_nothing => {}
+    }
   }
 
-  false
+  failure
 }
 
-// Sprouts until there are `wanted` new pieces, or it finds no more that help. Each sprouting works
-// against the lean. The rule numbered `favourite` is tried before the others. There's a layout for
-// each rule.
+// Sprouts until there are `wanted` new pieces, it finds no more that help, or the stone runs out.
+// Each sprouting works against the lean. The rule numbered `favourite` is tried before the others.
+// There's a layout for each rule.
 pub fn answer_lean(
   building: Cathedral,
   rules: [Rule],
@@ -202,11 +231,16 @@ pub fn answer_lean(
     invariant growth.comes_from(building, rules, :lean(low_side))
 
     choices = buds(growth.building, rules, layouts, 0)
-    if growth.sprout_one(rules, choices, :correct(low_side, zeal), edit rng) { continue }
-    if not growth.sproutings.is_empty() { break }
+    var outcome = growth.sprout_one(rules, choices, :correct(low_side, zeal), edit rng)
 
-    // The notes are about to blame the rules, so look everywhere, and take anything that helps.
-    if not growth.sprout_anywhere(rules, choices, :correct(low_side, none)) { break }
+    // The notes are about to say that nothing grew, so look everywhere, and take anything that
+    // helps.
+    if growth.sproutings.is_empty() {
+      outcome = growth.sprout_anywhere(rules, choices, :correct(low_side, none))
+    }
+
+    if outcome == :out_of_stone { growth.is_out_of_stone = true }
+    if outcome != :grew { break }
   }
 
   growth
@@ -235,7 +269,7 @@ fn stump_buds(building: Cathedral, rules: [Rule], layouts: [Layout], stump: Size
 }
 
 // Regrows a building that has just lost these pieces. First each stump sprouts, and then the new
-// shoots do, until there are `wanted` new pieces or nothing more will fit.
+// shoots do, until there are `wanted` new pieces, nothing more will fit, or the stone runs out.
 pub fn answer_pruning(
   building: Cathedral,
   rules: [Rule],
@@ -253,7 +287,8 @@ pub fn answer_pruning(
   var growth = Growth { building }
   for stump in lost {
     choices = stump_buds(building, rules, layouts, stump)
-    _ = growth.sprout_one(rules, choices, :regrow, edit rng)
+    outcome = growth.sprout_one(rules, choices, :regrow, edit rng)
+    if outcome == :out_of_stone { growth.is_out_of_stone = true }
   }
 
   while growth.building.pieces.size < building.pieces.size + wanted {
@@ -261,12 +296,14 @@ pub fn answer_pruning(
     invariant building.pieces.is_prefix_of(growth.building.pieces)
 
     choices = buds(growth.building, rules, layouts, building.pieces.size)
-    if growth.sprout_one(rules, choices, :regrow, edit rng) { continue }
+    if growth.sprout_one(rules, choices, :regrow, edit rng) == :grew { continue }
 
     // The stumps sprout again, and the shoots push through whatever is in their way.
     again = lost.flat_map(stump => stump_buds(building, rules, layouts, stump))
     crowded = (choices + again).map(bud => Bud { ..bud, least_room: -F64.infinity() })
-    if not growth.sprout_one(rules, crowded, :regrow, edit rng) { break }
+    outcome = growth.sprout_one(rules, crowded, :regrow, edit rng)
+    if outcome == :out_of_stone { growth.is_out_of_stone = true }
+    if outcome != :grew { break }
   }
 
   growth

@@ -184,3 +184,49 @@ test "whenever pieces fan out, each can be made out" (
 test "a gargoyle isn't hidden under the haunch of a rising buttress" {
   check_fans(rulebook.parse("rose -> buttress buttress gargoyle")[0], 13)
 }
+
+// Returns the cathedral that left the yard, after a bridge took pinnacles enough to leave this much
+// stone. The last of them is the last piece.
+fn with_stone_left(left: Size) -> Cathedral {
+  tall = Shoot { kind: :pinnacle, along: 50, reach: Point { x: 0, y: 9000 }, scale: 62 }
+  bridge = Obstacle { overhead: :bridge, clearance: 5000 }
+  Cathedral.new().with_shoots(0, List.filled(1000 - left, tall))?.pruned(bridge)
+    else panic("it fell")
+}
+
+// Returns how many pieces grow, and whether the stone is blamed.
+fn lean_answered(text: Str, left: Size, wanted: Int) -> (Int, Bool) {
+  (book, building) = (rulebook.parse(text), with_stone_left(left))
+  var rng = random.new(1)
+  grown = answer_lean(building, book, fanning.layouts(book), :west, wanted, none, edit rng)
+  (grown.building.pieces.size - building.pieces.size, grown.is_out_of_stone)
+}
+
+test lean_answered {
+  "nave -> bell", 0, 1                     => (0, true)
+  "nave -> bell", 1, 1                     => (1, false)
+  "nave -> bell", 1, 2                     => (1, true)
+  "nave -> rose rose", 1, 1                => (0, true)
+  "nave -> rose rose", 3, 4                => (2, true)
+  "nave -> rose rose\nnave -> bell", 1, 1  => (1, false)
+  "nave -> rose rose\ntower -> bell", 1, 1 => (0, true)
+  "tower -> bell", 1, 1                    => (0, false)
+  "rose -> bell", 0, 1                     => (0, false)
+}
+
+fn pruning_answered(text: Str, left: Size, wanted: Int) -> (Int, Bool) {
+  (book, building) = (rulebook.parse(text), with_stone_left(left))
+  var rng = random.new(1)
+  lost: List<Size> = [building.pieces.size - 2, building.pieces.size - 1]
+  grown = answer_pruning(building, book, fanning.layouts(book), lost, wanted, edit rng)
+  (grown.building.pieces.size - building.pieces.size, grown.is_out_of_stone)
+}
+
+// Each of the two stumps sprouts once, however few pieces are wanted.
+test pruning_answered {
+  "cut pinnacle -> arch arch", 0, 4 => (0, true)
+  "cut pinnacle -> arch arch", 3, 2 => (2, true)
+  "cut pinnacle -> arch arch", 4, 4 => (4, false)
+  "cut pinnacle -> arch arch", 5, 6 => (4, true)
+  "cut spire -> arch arch", 0, 4    => (0, false)
+}

@@ -27,6 +27,7 @@ pub data Trial {
   before: Cathedral,
   after: Cathedral,
   sproutings: List<Sprouting>,
+  is_out_of_stone: Bool = false,  // Want of stone stopped its growth, or cut it short.
 }
 
 pub fn Trial.added(self) -> [Piece] { @after.pieces[@before.pieces.size..] }
@@ -58,7 +59,14 @@ fn wobble(
   wanted = pieces_wanted(bumps_met, before, bump, size)
   grown = growth.answer_lean(before, rules, layouts, lean.side, wanted, favourite, edit rng)
   event = Event.wobbled(Wobble { bump, size, lean })
-  Trial { number, event, before, after: grown.building, sproutings: grown.sproutings }
+  Trial {
+    number,
+    event,
+    before,
+    after: grown.building,
+    sproutings: grown.sproutings,
+    is_out_of_stone: grown.is_out_of_stone,
+  }
 }
 
 fn duck(
@@ -93,6 +101,7 @@ fn duck(
     before,
     after: grown.building,
     sproutings: grown.sproutings,
+    is_out_of_stone: grown.is_out_of_stone,
   }
 }
 

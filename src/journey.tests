@@ -5,7 +5,7 @@ import ./piece { Kind, Point, Shoot }
 import ./rules as rulebook
 
 fn audit_building(pieces: [Piece]) {
-  expect is_standing(pieces)
+  expect is_standing(pieces) and pieces.size <= 1002
   expect pieces[..2] == Cathedral.new().pieces
   for piece in pieces[1..] {
     host = pieces[piece.host]
@@ -288,4 +288,29 @@ test "a 60 cm pothole gets twice as many pieces as a 30 cm one" {
   hazards = List.filled(3, Hazard.underfoot(:pothole, 20)) + [:underfoot(:pothole, size)]
   counts = List.filled_by(20, index => tow(index + 1, rulebook.standard(), hazards)[3].added().size)
   expect counts.all(count => count <= aim + 1) and counts.count(count => count >= aim) >= 19
+}
+
+test "when the stone has gone, bumps still lean it and obstacles still prune it" {
+  set_time_limit(120s)
+  hazards = List.filled(9, Hazard.underfoot(:cobbles, 100))
+    + [:overhead(:wires, none), :underfoot(:kerb, none), :overhead(:bridge, none)]
+  rules = rulebook.standard()
+  trials = tow(1, rules, hazards)
+  audit_along(hazards, trials, rules)
+  expect trials.all(trial => trial.is_out_of_stone == (trial.after.pieces.size == 1002))
+  expect trials[9..].all(trial => trial.is_out_of_stone and trial.added().is_empty())
+  expect trials[9].event is :pruned(_, _) and trials[11].event is :pruned(_, _)
+}
+
+test "the standard rules come back bushier while the stone lasts" (
+  seed: Int,
+  hazards: books.ShortStreet,
+  overhead: Overhead,
+) {
+  set_time_limit(120s)
+  for trial in tow(seed, rulebook.standard(), hazards + [:overhead(overhead, 240)]) {
+    if trial.event is :pruned(_, lost) {
+      expect trial.added().size > lost.size or trial.is_out_of_stone
+    }
+  }
 }

@@ -105,7 +105,10 @@ fn Engineer.wobble_facts(edit self, trial: Trial, wobble: Wobble) -> List<Text> 
     "Leaned {tenths(wobble.lean.tenths)}° {wobble.lean.side.name}.",
   ]
   added = trial.added()
-  if added.is_empty() { return facts + ["Found nothing in the rules that helped."] }
+  if added.is_empty() {
+    if not trial.is_out_of_stone { facts.push("Found nothing in the rules that helped.") }
+    return facts
+  }
 
   if trial.sproutings.size == 1 and added.all(piece => piece.kind == added[0].kind) {
     facts.push(lone_sprouting(trial))
@@ -129,12 +132,14 @@ fn pruning_facts(obstacle: Obstacle, lost: Int, regrown: Int) -> List<Text> {
 }
 
 fn Engineer.note(edit self, trial: Trial) -> Note {
-  facts: List<Text> = match trial.event {
+  var facts: List<Text> = match trial.event {
     :wobbled(wobble) => @wobble_facts(trial, wobble)
     :pruned(obstacle, lost) => pruning_facts(obstacle, lost.size, trial.added().size)
     :cleared(obstacle) => [sighting(obstacle), "Lost nothing."]
     :went_round(obstacle) => [sighting(obstacle), "That would have toppled it, so went round."]
   }
+
+  if trial.is_out_of_stone { facts.push("Out of stone.") }
 
   occasion: Occasion = if trial.sproutings.is_empty() {
     :nothing

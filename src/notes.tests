@@ -4,7 +4,7 @@ import ./books
 import ./cathedral { Overhead }
 import ./physics { driven_under, is_standing, leans_by, list_of, middle_of_wheels, wheels_of }
 import ./rules
-import ./street { Bump }
+import ./street { Bump, Hazard, Street }
 
 fn in_metres(centimetres: Int) -> Text {
   "{((F64(centimetres) / 10.0).round() / 10.0).to_fixed(1)} m"
@@ -78,8 +78,16 @@ fn truths_of_growth(before: [Piece], after: [Piece]) -> List<Text> {
   truths
 }
 
-fn check_wobble(facts: [Text], bump: Bump, before: [Piece], after: [Piece]) {
-  size = number_in(facts[0]).to_int(bump.least, bump.most) else panic("no such bump is that size")
+fn check_wobble(
+  facts: [Text],
+  bump: Bump,
+  given: Int?,
+  is_out_of_stone: Bool,
+  before: [Piece],
+  after: [Piece],
+) {
+  (least, most) = (given else bump.least, given else bump.most)
+  size = number_in(facts[0]).to_int(least, most) else panic("no such bump is that size")
   degrees = number_in(facts[1])
   (was, now) = (heavy_side(before), heavy_side(after))
   expect facts[..2] == ["{bump.noun}, {size} cm.", "leaned {degrees.to_fixed(1)}° {was}."]
@@ -87,7 +95,13 @@ fn check_wobble(facts: [Text], bump: Bump, before: [Piece], after: [Piece]) {
 
   added = after.size - before.size
   if added == 0 {
-    expect facts[2..] == ["found nothing in the rules that helped."]
+    excuses: List<Text> = if is_out_of_stone {
+      []
+    } else {
+      ["found nothing in the rules that helped."]
+    }
+
+    expect facts[2..] == excuses
     return
   }
 
@@ -137,17 +151,22 @@ fn check_verdict(facts: [Text], building: Cathedral) {
   ]
 }
 
-fn check_facts(seed: Int, trials: [Trial]) {
+fn check_facts(seed: Int, trials: [Trial], given: Street? = none) {
   notes = write(seed, trials)
   expect notes.size == trials.size + 1
 
   var rng = random.new(seed)
-  for index, hazard in street.lay_out(edit rng) {
+  for index, hazard in given else street.lay_out(edit rng) {
     expect notes[index].heading == "Trial {index + 1}."
-    facts = notes[index].facts.map(fact => fact.lower_ascii())
+    var facts = notes[index].facts.map(fact => fact.lower_ascii())
     (before, after) = (trials[index].before.pieces, trials[index].after.pieces)
+
+    // No rule in these tests needs more than three pieces.
+    is_out_of_stone = facts.last() == "out of stone."
+    if is_out_of_stone { _ = facts.pop() }
+    expect if is_out_of_stone { after.size + 3 > 1002 }
     match hazard {
-      :underfoot(bump, _) => check_wobble(facts, bump, before, after)
+      :underfoot(bump, size) => check_wobble(facts, bump, size, is_out_of_stone, before, after)
       :overhead(overhead, _) => check_ducking(facts, overhead, before, after)
     }
   }
@@ -232,4 +251,23 @@ test "street 664 keeps its notes, word for word" {
     """
   expect write(664, journey.tow(664, rules.standard())).map(note => note.text()).join("\n")
     == expected
+}
+
+test "the notes tell the truth about a street of my own" (seed: Int, hazards: books.ShortStreet) {
+  set_time_limit(120s)
+  check_facts(seed, journey.tow(seed, rules.standard(), hazards), hazards)
+}
+
+test "the notes say when the stone runs out, and don't blame the rules" {
+  set_time_limit(120s)
+  hazards = List.filled(10, Hazard.underfoot(:cobbles, 100)) + [:overhead(:bridge, none)]
+  trials = journey.tow(1, rules.standard(), hazards)
+  check_facts(1, trials, hazards)
+  notes = write(1, trials)
+  for index, trial in trials {
+    expect notes[index].facts.has("Out of stone.") == (trial.after.pieces.size == 1002)
+  }
+
+  expect notes[9].facts[2..] == ["Out of stone."]
+  expect notes[10].facts[2..] == ["Nothing grew back.", "Out of stone."]
 }
