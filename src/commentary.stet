@@ -2,6 +2,7 @@
 import ./handwriting { Hand, write }
 import ./ink { Sheet, line }
 import ./notes { Note }
+import ./street
 import ./vec { Bounds, Vec, vec }
 
 // One line of writing, placed from the column's top left corner.
@@ -39,11 +40,12 @@ fn arrange_note(note: Note, top: F64, width: F64, hand: Hand) -> List<Line> {
   lines
 }
 
-// Composure is lost slowly and then quickly. It returns for the last note, but for its last line.
+// Composure is lost slowly and then quickly, and has all gone by the end of a usual street. It
+// returns for the last note, but for its last line.
 fn arrange(notes: [Note], width: F64, size: F64) -> List<Line> {
   var lines = List<Line>(), top = 0.0
   for index, note in notes[..notes.size - 1] {
-    fluster = (F64(index) / F64(notes.size - 2)).powi(2)
+    fluster = min(1.0, F64(index) / F64(street.usual_length - 1)).powi(2)
     slope = fluster * if index % 3 == 1 { -1.3 } else { 1.5 }
     lines += arrange_note(note, top, width, Hand {
       size: size * (1.0 + 0.1 * fluster),

@@ -1,5 +1,6 @@
 import ./journey
 import ./rules
+import ./street { Hazard }
 
 test "every word of the notes is written, in order, inside the column" {
   seed = each(1..=3)
@@ -11,4 +12,18 @@ test "every word of the notes is written, in order, inside the column" {
   )
   expect lines.all(line => line.hand.size > 18.0)
   expect lines[0].hand.fluster == 0.0 and lines.any(line => line.hand.fluster == 1.0)
+}
+
+// The hand of each note's heading.
+fn flusters(length: Size) -> List<F64> {
+  trials = journey.tow(1, [], List.filled(length, Hazard.underfoot(:kerb, none)))
+  arrange(notes.write(1, trials), 560.0, 20.0)
+    .filter(line => line.text.starts_with("Trial "))
+    .map(line => line.hand.fluster)
+}
+
+test "a trial is written in the same hand, however long the street is" {
+  (length, longest) = (each(1..=20), flusters(20))
+  expect flusters(length) == longest[..length]
+  expect longest[..5].all(fluster => fluster < 0.1) and longest[13..].all(fluster => fluster == 1.0)
 }

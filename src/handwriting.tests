@@ -5,7 +5,7 @@ test "the engineer can write the alphabet, and every remark" {
   hand = Hand { size: 20.0 }
   expect hand.width("abcdefghijklmnopqrstuvwxyz ABCDEFGHIJKLMNOPQRSTUVWXYZ 0123456789") > 0.0
   for occasion in Occasion.all {
-    for number in 1..=14 {
+    for number in 1..=20 {
       expect remarks.choices(occasion, number).all(remark => hand.width(remark) > 0.0)
     }
   }
