@@ -5,11 +5,14 @@ import ./journey
 import ./notes
 import ./page
 import ./rules
+import ./street { Street }
+import ./street_file
 
 // Tows a cathedral down a bumpy street, and draws the engineer's notebook as SVG.
 data Options {
   seed: Int = 1,      // picks the street, from -9223372036854775808 to 9223372036854775807
   rules: cli.File?,   // what sprouts from what, in place of the standard rules
+  street: cli.File?,  // the hazards in order, one to a line, in place of the seed's
   out: cli.File?,     // save to this file, and don't print
   notes: Bool,        // give the notes as plain text, in place of the picture
   print_rules: Bool,  // give the standard rules, to edit, in place of the picture
@@ -25,10 +28,16 @@ fn read_rules(options: Options) -> List<rules.Rule> {
   rules.parse(text) catch e { fail Failure.bad_input("{file.text()}: {e.message()}") }
 }
 
+fn read_street(options: Options) -> Street? {
+  file = try options.street
+  text = io.read_text(file.path()) catch e { fail Failure.bad_input("{e}") }
+  street_file.parse(text) catch e { fail Failure.bad_input("{file.text()}: {e.message()}") }
+}
+
 fn compose(options: Options) -> Text {
   if options.print_rules { return rules.standard_text }
   book = read_rules(options)
-  trials = journey.tow(options.seed, book)
+  trials = journey.tow(options.seed, book, read_street(options))
   if options.notes {
     return notes.write(options.seed, trials).map(note => "{note.text()}\n").join("")
   }
@@ -37,10 +46,16 @@ fn compose(options: Options) -> Text {
 }
 
 fn run(options: Options) {
-  // Whatever else the options ask for, nothing is written over the user's rules.
+  // Whatever else the options ask for, nothing is written over the user's rules or street.
   claim never uses files except [io.read_text, io.is_same_file, io.save_or_print]
   claim before io.save_or_print(saved, _) {
     if options.rules is some(file) and saved is some(out) {
+      last io.is_same_file(file.path(), out) returned false
+    }
+  }
+
+  claim before io.save_or_print(saved, _) {
+    if options.street is some(file) and saved is some(out) {
       last io.is_same_file(file.path(), out) returned false
     }
   }
@@ -49,6 +64,11 @@ fn run(options: Options) {
   if options.rules is some(file) and options.out is some(out) {
     is_same = io.is_same_file(file.path(), out.path()) catch e { fail Failure.lost_output("{e}") }
     if is_same { fail Failure.bad_input("--out would overwrite the rules") }
+  }
+
+  if options.street is some(file) and options.out is some(out) {
+    is_same = io.is_same_file(file.path(), out.path()) catch e { fail Failure.lost_output("{e}") }
+    if is_same { fail Failure.bad_input("--out would overwrite the street") }
   }
 
   io.save_or_print(options.out?.path(), add => add(text)) catch e {

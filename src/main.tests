@@ -1,5 +1,5 @@
 // These tests run the real main on a simulated machine.
-import server/scenarios { CommandResult, read_file, run_command }
+import server/scenarios { CommandResult, read_file, run_command, write_file }
 
 fn with_tool(scene: fn()) {
   files = [("few", "nave -> bell\n"), ("bad", "\nspire -> minaret\n")]
@@ -79,5 +79,63 @@ test "the help gives the first and last seeds that are accepted" with scenarios 
       expect run_command("--rules few --notes {limit}").exit_code == 0
       expect run_command("--rules few --notes {i128(limit) + outward}").exit_code == 2
     }
+  })
+}
+
+const street_664 = """
+  pothole 27
+  road hump 15
+  level crossing 14
+  kerb 16
+  open manhole 20
+  road hump 15
+  low bridge 44.8
+  pothole 22
+  open manhole 27
+  low bridge 49.5
+  cobbles 6
+  tram wires 54.1
+  level crossing 6
+  kerb 12
+
+  """
+
+// notes.tests has these notes word for word.
+test "street 664 gives its own notes when it's written out, and so does its first half"
+    with scenarios {
+  with_tool(() => {
+    usual = run_command("664 --notes").stdout
+    write_file("my.street", street_664)
+    expect run_command("664 --street my.street --notes") == CommandResult { stdout: usual }
+
+    write_file("my.street", street_664.lines()[..7].join("\n"))
+    arrival = "Arrived. 37 pieces on 10 wheels. All attached. Weight over wheels. Bishop still aboard. Only 82 cm off centre. One more buttress should do."
+    expect run_command("664 --street my.street --notes")
+      == CommandResult { stdout: "{usual.lines()[..7].join("\n")}\n{arrival}\n" }
+  })
+}
+
+test "a mistake in a street is reported, and nothing is written" with scenarios {
+  (text, message) = each(
+    ("kerb\nlow bridge 23.9\n", "line 2: a height is a number of metres from 24.0 to 999.9"),
+    ("kerb\n".repeat(21), "line 21: a street has 1 to 20 hazards"),
+    ("", "a street has 1 to 20 hazards"),
+  )
+  with_tool(() => {
+    write_file("my.street", text)
+    refused = run_command("5 --street my.street {each("", "--out page.svg")}")
+    expect refused.exit_code == 2 and refused.stdout == "" and read_file("page.svg") is none
+    expect refused.stderr.starts_with("buttress: my.street: {message}")
+    expect run_command("--street missing").exit_code == 2
+  })
+}
+
+test "--out never overwrites my street" with scenarios {
+  options = each("", "--notes", "--print-rules", "--rules few")
+  with_tool(() => {
+    write_file("my.street", "kerb\n")
+    expect run_command("5 --street my.street --out {each("my.street", "./my.street")} {options}")
+      == CommandResult { exit_code: 2, stderr: "buttress: --out would overwrite the street\n" }
+    expect read_file("my.street") == "kerb\n"
   })
 }
