@@ -32,6 +32,15 @@ pub data Trial {
 
 pub fn Trial.added(self) -> [Piece] { @after.pieces[@before.pieces.size..] }
 
+// The hazard that it met, with its figure.
+pub fn Trial.hazard(self) -> Hazard {
+  match @event {
+    :wobbled(met) => :underfoot(met.bump, met.size)
+    :pruned(met, _) | :cleared(met) | :went_round(met) =>
+      :overhead(met.overhead, met.clearance / 10)
+  }
+}
+
 // The bigger it gets, the more the engineer thinks it needs. A bump above its usual range calls for
 // more in proportion, to the nearest piece.
 fn pieces_wanted(bumps_met: Size, building: Cathedral, bump: Bump, size: BumpSize) -> Int {

@@ -314,3 +314,15 @@ test "the standard rules come back bushier while the stone lasts" (
     }
   }
 }
+
+test "a journey is the same when every figure is written down" (
+  seed: Int,
+  first: Kind,
+  edits: books.Edits,
+  hazards: books.ShortStreet,
+) {
+  set_time_limit(120s)
+  rules = books.edited(first, edits)
+  trials = tow(seed, rules, hazards)
+  expect tow(seed, rules, trials.map(trial => trial.hazard())) == trials
+}

@@ -10,13 +10,16 @@ import ./street_file
 
 // Tows a cathedral down a bumpy street, and draws the engineer's notebook as SVG.
 data Options {
-  seed: Int = 1,      // picks the street, from -9223372036854775808 to 9223372036854775807
-  rules: cli.File?,   // what sprouts from what, in place of the standard rules
-  street: cli.File?,  // the hazards in order, one to a line, in place of the seed's
-  out: cli.File?,     // save to this file, and don't print
-  notes: Bool,        // give the notes as plain text, in place of the picture
-  print_rules: Bool,  // give the standard rules, to edit, in place of the picture
+  seed: Int = 1,       // picks the street, from -9223372036854775808 to 9223372036854775807
+  rules: cli.File?,    // what sprouts from what, in place of the standard rules
+  street: cli.File?,   // the hazards in order, one to a line, in place of the seed's
+  out: cli.File?,      // save to this file, and don't print
+  notes: Bool,         // give the notes as plain text, in place of the picture
+  print_rules: Bool,   // give the standard rules, to edit, in place of the picture
+  print_street: Bool,  // give the journey's street, to edit, in place of the picture
 }
+  where not (print_street and (notes or print_rules)),
+    "--print-street can't go with --notes or --print-rules"
 
 Options is cli.Cli { seed as "SEED", rules as "-r --rules", out as "-o --out" }
 
@@ -38,6 +41,10 @@ fn compose(options: Options) -> Text {
   if options.print_rules { return rules.standard_text }
   book = read_rules(options)
   trials = journey.tow(options.seed, book, read_street(options))
+  if options.print_street {
+    return street_file.write(trials.map(trial => trial.hazard()))
+  }
+
   if options.notes {
     return notes.write(options.seed, trials).map(note => "{note.text()}\n").join("")
   }

@@ -131,11 +131,47 @@ test "a mistake in a street is reported, and nothing is written" with scenarios 
 }
 
 test "--out never overwrites my street" with scenarios {
-  options = each("", "--notes", "--print-rules", "--rules few")
+  options = each("", "--notes", "--print-rules", "--print-street", "--rules few")
   with_tool(() => {
     write_file("my.street", "kerb\n")
     expect run_command("5 --street my.street --out {each("my.street", "./my.street")} {options}")
       == CommandResult { exit_code: 2, stderr: "buttress: --out would overwrite the street\n" }
     expect read_file("my.street") == "kerb\n"
+  })
+}
+
+test "it prints the journey's street, with every figure and no comments" with scenarios {
+  with_tool(() => {
+    expect run_command("664 --print-street") == CommandResult { stdout: street_664 }
+
+    write_file(
+      "my.street",
+      "# Mill Lane\r\ntram wires 999.9\r\n\r\n  low  bridge 24 # by the chip shop\r\npothole 100\r\nroad hump 1",
+    )
+    expect run_command("5 --street my.street --print-street")
+      == CommandResult { stdout: "tram wires 999.9\nlow bridge 24.0\npothole 100\nroad hump 1\n" }
+  })
+}
+
+test "--print-street doesn't go with --notes or --print-rules" with scenarios {
+  other = each("--notes", "--print-rules")
+  with_tool(() => {
+    refused = run_command("--print-street {other} --out my.street")
+    expect refused.exit_code == 2
+      and refused.stderr.contains(other)
+      and read_file("my.street") is none
+  })
+}
+
+test "a printed street, given back, gives the same page" with scenarios {
+  (start, own) = (each("17", "-3 --rules few"), each("", "--street my.street"))
+  with_tool(() => {
+    write_file(
+      "my.street",
+      "tram wires\nkerb\ncobbles 40\nroad hump\nlow bridge\npothole\ntram wires",
+    )
+    expect run_command("{start} {own} --print-street --out printed") == CommandResult {}
+    again = run_command("{start} --street printed")
+    expect again.stdout.starts_with("<svg") and again == run_command("{start} {own}")
   })
 }

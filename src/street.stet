@@ -15,9 +15,10 @@ pub table Bump | noun: Str        | least: Int | most: Int {
 
 pub const usual_length = 14
 pub const longest = 20
+const highest = 9999
 
-pub type BumpSize = Int where 1 <= it <= 100   // in centimetres
-pub type Height = Int where 240 <= it <= 9999  // in tenths of a metre
+pub type BumpSize = Int where 1 <= it <= 100      // in centimetres
+pub type Height = Int where 240 <= it <= highest  // in tenths of a metre
 
 // A figure that's left out is chosen on the way.
 pub type Hazard = underfoot(Bump, size: BumpSize?) | overhead(Overhead, height: Height?)
@@ -54,6 +55,9 @@ pub fn obstacle_for(
   edit rng: Rng,
 ) -> Obstacle {
   claim result.overhead == overhead
+
+  // It's a height that a street's file can give, so that a printed street can be given back.
+  claim result.clearance % 10 == 0 and 2400 <= result.clearance <= 99_990
   claim every piece in Cathedral.new().pieces { not is_in_way(piece, result) }
 
   lowest = Obstacle { overhead, clearance: Cathedral.new().height() + 50 }
@@ -65,7 +69,7 @@ pub fn obstacle_for(
   if tops.is_empty() { return lowest }
 
   struck = min(tops.size, 2 + tops.size * percent / 100)
-  Obstacle { overhead, clearance: (tops[tops.size - struck] - 1) / 10 * 10 }
+  Obstacle { overhead, clearance: 10 * min((tops[tops.size - struck] - 1) / 10, highest) }
 }
 
 pub data Lean { side: Side, tenths: Int }  // of a degree

@@ -1,3 +1,5 @@
+import ./piece { Point, Shoot }
+
 // A 100-tonne building, whose wheels are evenly spread about x = 0. All in centimetres.
 fn lean_of(off_centre: Int, height: Int, wheelbase: Int, bump_size: Int) -> Lean {
   balance = Balance {
@@ -34,4 +36,14 @@ test "a street starts with a pothole, and has two bridges and wires among trials
   expect hazards.count(hazard => hazard is :overhead(_, none)) == 3
   expect hazards[5..13].count(hazard => hazard is :overhead(:bridge, _)) == 2
   expect hazards[5..13].count(hazard => hazard is :overhead(:wires, _)) == 1
+}
+
+test "an obstacle is never set higher than a street's file can say" (
+  seed: Int,
+  overhead: Overhead,
+) {
+  spire = Shoot { kind: :spire, along: 50, reach: Point { x: 0, y: 150_000 }, scale: 100 }
+  tall = Cathedral.new().with_shoots(0, [spire]) else panic("it fell")
+  var rng = random.new(seed)
+  expect obstacle_for(overhead, none, tall, edit rng).clearance == 99_990
 }

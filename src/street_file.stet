@@ -67,3 +67,14 @@ pub fn parse(text: Str) -> Street {
   if hazards.is_empty() { fail BadStreet { line_number: none, mistake: :no_hazards } }
   hazards
 }
+
+fn line_for(hazard: Hazard) -> Text {
+  match hazard {
+    :underfoot(bump, some(size)) => "{bump.noun} {size}\n"
+    :underfoot(bump, none) => "{bump.noun}\n"
+    :overhead(overhead, some(height)) => "{overhead.noun} {height / 10}.{height % 10}\n"
+    :overhead(overhead, none) => "{overhead.noun}\n"
+  }
+}
+
+pub fn write(hazards: [Hazard]) -> Text { hazards.map(hazard => line_for(hazard)).join("") }

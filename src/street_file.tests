@@ -66,3 +66,14 @@ test complaint {
 test "no text crashes the parser" (text: Text) {
   _ = complaint(each("", "kerb ", "low bridge ", "low bridge 30.") + text)
 }
+
+test "a street reads back as it's written" (hazards: Street) {
+  expect parse(write(hazards)) == hazards
+}
+
+test "every height reads back as it's written" {
+  for height in 240..=9999 {
+    hazards: Street = [:overhead(:bridge, height)]
+    expect parse(write(hazards)) == hazards
+  }
+}
