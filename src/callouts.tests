@@ -79,7 +79,7 @@ fn check_callouts(seed: Int, book: [Rule]) -> Int {
   trials = journey.tow(seed, book)
   (svg, building) = (page.render(seed, book, trials), trials[13].after)
   var scrap = Sheet(random.new(0))
-  view = figure.draw(edit scrap, building, page.figure_area)
+  view = figure.draw(edit scrap, building, page.figure_area(trials.size))
   patches = patches_of(building.pieces, view)
 
   // The sketches' arrows come first, and the bishop's last.

@@ -206,11 +206,26 @@ fn draw_plumb_line(edit sheet: Sheet, building: Cathedral, view: View) -> Bounds
   Bounds.around(rim)
 }
 
+fn convoy(building: Cathedral) -> List<Shape> {
+  scenery.tractor(F64(max(building.balance().east_wheel, 1300) + 450))
+    + masonry.building_shapes(building.pieces)
+}
+
+fn view_of(shapes: [Shape], area: Bounds) -> View {
+  View.fitting(shapes, area, 1.25, true, largest_scale)
+}
+
+// Boxes that together cover what `draw` would draw of the building.
+pub fn footprint(building: Cathedral, area: Bounds) -> List<Bounds> {
+  shapes = convoy(building)
+  view = view_of(shapes, area)
+  shapes.map(shape => Bounds.around(shape.points.map(point => view.place(point))))
+}
+
 // Returns the view that it used. Its labels keep off `marks`, which are already on the page.
 pub fn draw(edit sheet: Sheet, building: Cathedral, area: Bounds, marks: [Bounds] = []) -> View {
-  shapes = scenery.tractor(F64(max(building.balance().east_wheel, 1300) + 450))
-    + masonry.building_shapes(building.pieces)
-  view = View.fitting(shapes, area, 1.25, true, largest_scale)
+  shapes = convoy(building)
+  view = view_of(shapes, area)
   west = (area.low.x - view.origin.x) / view.scale
   sheet.draw(
     view,

@@ -12,11 +12,18 @@ import ./paper
 import ./rules { Rule }
 import ./sketches
 import ./stains
-import ./vec { bounds, vec }
+import ./vec { Bounds, bounds, vec }
 
 const title = "Removal of one cathedral, by road"
-const sketch_area = bounds(125.0, 130.0, 1630.0, 420.0)
-pub const figure_area = bounds(150.0, 590.0, 1580.0, 1190.0)
+
+fn sketch_area(trial_count: Int) -> Bounds {
+  bounds(125.0, 130.0, 1630.0, sketches.height(trial_count))
+}
+
+// The large drawing gets what the sketches leave.
+pub fn figure_area(trial_count: Int) -> Bounds {
+  Bounds { low: vec(150.0, sketch_area(trial_count).high.y + 40.0), high: vec(1730.0, 1780.0) }
+}
 
 fn draw_heading(edit sheet: Sheet, seed: Int) {
   hand = Hand { size: 54.0 }
@@ -45,8 +52,10 @@ pub fn render(seed: Int, book: [Rule], trials: [Trial]) -> Text uses nothing {
   paper.lay(edit sheet)
   spill_tea(edit sheet)
   draw_heading(edit sheet, seed)
-  arrows = sketches.draw(edit sheet, trials, sketch_area)
-  view = figure.draw(edit sheet, trials[trials.size - 1].after, figure_area, arrows)
+  (building, area) = (trials[trials.size - 1].after, figure_area(trials.size))
+  arrows =
+    sketches.draw(edit sheet, trials, sketch_area(trials.size), figure.footprint(building, area))
+  view = figure.draw(edit sheet, building, area, arrows)
   footer.draw_rules(edit sheet, book, trials, vec(135.0, 1866.0))
   footer.draw_bishop(edit sheet, view, vec(1370.0, 1935.0))
   commentary.draw(edit sheet, notes.write(seed, trials), bounds(1790.0, 55.0, 565.0, 1935.0))

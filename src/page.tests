@@ -24,8 +24,8 @@ test "the page carries the sketches and the finished building, and nothing runs 
   book = rules.standard()
   trials = journey.tow(4, book)
   var sheet = Sheet(random.new(0))
-  arrows = sketches.draw(edit sheet, trials, sketch_area)
-  _ = figure.draw(edit sheet, trials[13].after, figure_area, arrows)
+  arrows = sketches.draw(edit sheet, trials, sketch_area(14))
+  _ = figure.draw(edit sheet, trials[13].after, figure_area(14), arrows)
   (drawings, svg) = (sheet.html().xml(), render(4, book, trials))
 
   (wanted, marks) = (marks_in(drawings), marks_in(svg))

@@ -10,10 +10,12 @@ import ./notes
 import ./scenery
 import ./vec { Bounds, bounds, vec }
 
-const per_row = 7
+// A row has room for at least this many, so that a lone sketch isn't stretched across the page.
+const fewest_columns = 3
 
-// Even the modest cathedral should look small.
-const largest_scale = 0.043
+// Even the modest cathedral should look small, so a sketch shows at least this much of the street.
+const narrowest_view = 4950.0  // in centimetres
+const deepest_bump = 302.0     // as it's drawn
 
 fn in_one_ink(shapes: [Shape], fill: Colour, stroke: Colour) -> List<Shape> {
   shapes.filter(shape => not shape.is_fine).map(shape => {
@@ -69,10 +71,27 @@ fn scene(trial: Trial) -> (List<Shape>, Text) {
   }
 }
 
+// The road is near the bottom of the area, with room under it for a bump. It's raised if the
+// building leans down further than that.
+fn view_within(shapes: [Shape], area: Bounds) -> View {
+  largest_scale = area.size().x / narrowest_view
+  above_road = Bounds { ..area, high: area.high.minus(vec(0.0, deepest_bump * largest_scale)) }
+  whole = ink.extent(shapes)
+  view = View.fitting(
+    shapes,
+    above_road,
+    0.85,
+    false,
+    min(largest_scale, area.size().y / whole.size().y),
+  )
+  road = min(view.origin.y, area.high.y + whole.low.y * view.scale)
+  View { ..view, origin: vec(view.origin.x, road) }
+}
+
 fn draw_one(edit sheet: Sheet, trial: Trial, cell: Bounds) {
   (shapes, caption) = scene(trial)
-  area = Bounds { low: cell.low.plus(vec(10.0, 0.0)), high: cell.high.minus(vec(10.0, 48.0)) }
-  view = View.fitting(shapes, area, 0.85, false, largest_scale)
+  area = Bounds { low: cell.low.plus(vec(10.0, 0.0)), high: cell.high.minus(vec(10.0, 35.0)) }
+  view = view_within(shapes, area)
   west = (area.low.x - view.origin.x) / view.scale
   sheet.draw(
     view,
@@ -80,7 +99,7 @@ fn draw_one(edit sheet: Sheet, trial: Trial, cell: Bounds) {
   )
 
   hand = Hand { size: 19.0, fluster: F64(trial.number) / 28.0 }
-  badge = vec(area.low.x + 15.0, area.high.y + 28.0)
+  badge = vec(area.low.x + 15.0, area.high.y + 15.0)
   sheet.stroke(solid(:bare, circle(badge, 15.0)), 1.1)
   write(
     edit sheet,
@@ -96,25 +115,59 @@ fn draw_one(edit sheet: Sheet, trial: Trial, cell: Bounds) {
   )
 }
 
-// In two rows, of which the second is taller. Returns where its arrows are, since the last one
-// leaves the area.
-pub fn draw(edit sheet: Sheet, trials: [Trial], area: Bounds) -> List<Bounds> {
-  var arrows = List<Bounds>()
-  (width, first_row) = (area.size().x / F64(per_row), area.size().y * 0.48)
-  for index, trial in trials {
-    x = area.low.x + width * F64(index % per_row)
-    cell = if index < per_row {
-      bounds(x, area.low.y, width, first_row)
-    } else {
-      bounds(x, area.low.y + first_row, width, area.size().y - first_row)
+// Each row is taller than the last, as the building is. A short street ends in a small building, so
+// its sketches can have more of the page.
+table row_heights(count: Int) -> List<F64> {
+  1..=4   => [380.0]
+  5..=10  => [260.0, 280.0]
+  11..=14 => [201.6, 218.4]
+  else    => [190.0, 200.0, 210.0]
+}
+
+// How much of the page this many sketches need.
+pub fn height(count: Int) -> F64 { row_heights(count).sum() }
+
+// A cell for each sketch, shared evenly among the rows. Each row is centred.
+fn cells(count: Int, area: Bounds) -> List<Bounds> {
+  heights = row_heights(count)
+  width = area.size().x / F64(max(fewest_columns, count.ceil_div(heights.size)))
+  var found = List<Bounds>(), top = area.low.y
+  for row, row_height in heights {
+    columns = (count - found.size).ceil_div(heights.size - row)
+    left = area.middle().x - width * F64(columns) / 2.0
+    for column in 0..columns {
+      found.push(bounds(left + width * F64(column), top, width, row_height))
     }
 
-    draw_one(edit sheet, trial, cell)
+    top += row_height
+  }
+
+  found
+}
+
+// Returns where its arrows are, since the last one leaves the area. That one stops short if it
+// would run into any of the boxes `below`.
+pub fn draw(
+  edit sheet: Sheet,
+  trials: [Trial],
+  area: Bounds,
+  below: [Bounds] = [],
+) -> List<Bounds> {
+  var arrows = List<Bounds>()
+  for index, cell in cells(trials.size, area) {
+    draw_one(edit sheet, trials[index], cell)
 
     // Each leads to the next, and the last one leads down to the finished building.
-    corner = cell.high.minus(vec(12.0, 22.0))
-    next = if index + 1 < trials.size { vec(20.0, 0.0) } else { vec(-85.0, 125.0) }
-    (from, to) = (corner.minus(vec(14.0, 0.0)), corner.plus(next).minus(vec(4.0, 0.0)))
+    from = cell.high.minus(vec(26.0, 22.0))
+    down = from.plus(vec(-75.0, 125.0))
+    to = if index + 1 < trials.size {
+      from.plus(vec(30.0, 0.0))
+    } else if figure.track(from, down).any(part => below.any(box => box.overlaps(part))) {
+      from.plus(vec(-15.0, 48.0))
+    } else {
+      down
+    }
+
     figure.arrow(edit sheet, from, to)
     arrows += figure.track(from, to)
   }

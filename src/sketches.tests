@@ -3,6 +3,7 @@ import ./books
 import ./journey
 import ./reading
 import ./rules
+import ./street { Hazard }
 import ./vec { Vec }
 
 test "a sketch leans the way that its note says, and shows what's new and what's lost" {
@@ -125,4 +126,57 @@ test "in a sketch only what's new is red, and what's new or lost stands out from
       }
     }
   }
+}
+
+test "each sketch has a cell of its own, in reading order, however many there are" {
+  count = each(1..=20)
+  area = bounds(125.0, 130.0, 1630.0, height(count))
+  found = cells(count, area)
+  expect found.size == count
+  for index, cell in found {
+    expect area.grown(0.01).has(cell.low) and area.grown(0.01).has(cell.high)
+    expect cell.size().x > 230.0 and cell.size().y > 189.0
+    for earlier in found[..index] {
+      expect earlier.high.y <= cell.low.y
+        or (earlier.low.y == cell.low.y and earlier.high.x < cell.low.x + 0.01)
+    }
+  }
+}
+
+// Its drawing is above its number and its caption, and all three are inside the cell.
+fn check_sketch_fits(trial: Trial, count: Int) {
+  cell = cells(count, bounds(0.0, 0.0, 1630.0, height(count)))[0]
+  var sheet = Sheet(random.new(1))
+  draw_one(edit sheet, trial, cell)
+  svg = sheet.html().xml()
+  marks = reading.marks_in(svg)
+  drawing = Bounds.around(marks[..marks.size - 1].flat_map(mark => mark.corners))
+  badge = Bounds.around(marks[marks.size - 1].corners)
+  caption = reading.extent_of_words(svg, scene(trial).1) else panic("there's a caption")
+  expect [drawing, badge, caption].all(
+    part => cell.grown(0.1).has(part.low) and cell.has(part.high)
+  )
+  expect drawing.high.y <= min(badge.low.y, caption.low.y) + 0.1
+}
+
+test "a sketch stays inside its cell, and off its caption" {
+  count = each(1, 4, 8, 14, 20)
+  for trial in journey.tow(2, rules.standard()) { check_sketch_fits(trial, count) }
+}
+
+// A tall building with no casters can lean by more than a right angle.
+test "so it does however far it leans" {
+  trial = journey.tow(2, rules.standard(), List.filled(6, Hazard.underfoot(:manhole, none)))[5]
+  :wobbled(wobble) = trial.event else panic("it's a bump")
+  lean = street.Lean { side: each(:west, :east), tenths: each(300, 900, 1800, 2500) }
+  check_sketch_fits(Trial { ..trial, event: :wobbled(Wobble { ..wobble, lean }) }, each(1, 20))
+}
+
+test "the last arrow stops short of the finished building" {
+  (trials, area) =
+    (journey.tow(1, [], [:underfoot(:kerb, none)]), bounds(0.0, 0.0, 1630.0, height(1)))
+  building = bounds(0.0, area.high.y + 40.0, 1630.0, 1000.0)
+  var sheet = Sheet(random.new(1))
+  expect draw(edit sheet, trials, area).any(part => part.overlaps(building))
+  expect not draw(edit sheet, trials, area, [building]).any(part => part.overlaps(building))
 }
