@@ -1,6 +1,6 @@
 // The street and what's on it, in centimetres.
-import ./cathedral { Obstacle }
-import ./ink { Shape, box, circle, curve, line, solid }
+import ./cathedral { Overhead }
+import ./ink { Shape, box, circle, curve, line, solid, wash }
 import ./street { Bump }
 import ./vec { Vec, vec }
 
@@ -30,12 +30,12 @@ pub fn bump(kind: Bump, x: F64, size: F64) -> List<Shape> {
   outlines.map(points => solid(:dark, points.map(point => point.times(size).plus(vec(x, 0.0)))))
 }
 
-// Its underside is at the obstacle's clearance, all the way from `west` to `east`.
-pub fn overhead(obstacle: Obstacle, west: F64, east: F64) -> List<Shape> {
-  (y, unit) = (F64(obstacle.clearance), (east - west) / 24.0)
+// Its underside is at height `y`, all the way from `west` to `east`.
+pub fn overhead(kind: Overhead, west: F64, east: F64, y: F64) -> List<Shape> {
+  unit = (east - west) / 24.0
   var shapes = List<Shape>()
   for x in [west, east - unit] {
-    shapes += match obstacle.overhead {
+    shapes += match kind {
       :bridge => pier(x, unit, y)
       :wires => [
         solid(:timber, box(x + unit * 0.3, 0.0, x + unit * 0.7, y + unit * 1.6)),
@@ -44,13 +44,33 @@ pub fn overhead(obstacle: Obstacle, west: F64, east: F64) -> List<Shape> {
     }
   }
 
-  if obstacle.overhead == :wires {
+  if kind == :wires {
     sag = curve(vec(west, y + unit), vec((west + east) / 2.0, y - unit * 0.5), vec(east, y + unit))
     return shapes + [line(sag), line([vec(west, y), vec(east, y)]).inked(:ink, 1.5)]
   }
 
   // What's lost and what grows back are drawn over the deck, so it's left blank.
   shapes + [solid(:paper, box(west, y, east, y + unit * 1.6))]
+}
+
+// The draughtsman's mark for a length left out, across both of an obstacle's supports at height
+// `y`.
+pub fn breaks(west: F64, east: F64, y: F64) -> List<Shape> {
+  unit = (east - west) / 24.0
+  zigzag = [
+    vec(-0.5, 0.0),
+    vec(0.2, 0.0),
+    vec(0.4, 0.4),
+    vec(0.6, -0.4),
+    vec(0.8, 0.0),
+    vec(1.5, 0.0),
+  ]
+  [west, east - unit].flat_map(x => {
+    lower = zigzag.map(point => vec(x, y).plus(point.times(unit)))
+    upper = lower.map(point => point.plus(vec(0.0, unit * 0.9)))
+    gap: List<Shape> = [wash(:paper, lower + upper.reversed()), line(lower), line(upper)]
+    gap
+  })
 }
 
 // One side of a bridge, in courses of stone.

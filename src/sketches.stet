@@ -54,11 +54,19 @@ fn leaning(trial: Trial, wobble: Wobble) -> List<Shape> {
     .map(shape => shape.moved(point => point.minus(pivot).turned(degrees).plus(pivot)))
 }
 
+// An obstacle that's far above the building would shrink it to a speck, so it's drawn lower.
 fn ducking(trial: Trial, obstacle: Obstacle) -> List<Shape> {
   shapes = building(trial)
   extent = ink.extent(shapes)
   margin = extent.size().x * 0.07
-  scenery.overhead(obstacle, extent.low.x - margin, extent.high.x + margin) + shapes
+  (west, east, top) = (extent.low.x - margin, extent.high.x + margin, extent.high.y)
+  if F64(obstacle.clearance) <= 1.5 * top {
+    return scenery.overhead(obstacle.overhead, west, east, F64(obstacle.clearance)) + shapes
+  }
+
+  scenery.overhead(obstacle.overhead, west, east, 1.3 * top)
+    + scenery.breaks(west, east, top)
+    + shapes
 }
 
 fn scene(trial: Trial) -> (List<Shape>, Text) {

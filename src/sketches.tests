@@ -1,5 +1,6 @@
 import random
 import ./books
+import ./cathedral { Overhead }
 import ./journey
 import ./reading
 import ./rules
@@ -179,4 +180,31 @@ test "the last arrow stops short of the finished building" {
   var sheet = Sheet(random.new(1))
   expect draw(edit sheet, trials, area).any(part => part.overlaps(building))
   expect not draw(edit sheet, trials, area, [building]).any(part => part.overlaps(building))
+}
+
+test "the building stays legible under an obstacle of any height, whose caption is true" {
+  (overhead, tenths) = (each(Overhead.all), each(240, 350, 360, 600, 2000, 9999))
+  hazards = List.filled(each(0, 6), Hazard.underfoot(:kerb, none)) + [:overhead(overhead, tenths)]
+  trial = journey.tow(2, rules.standard(), hazards)[hazards.size - 1]
+  (shapes, caption) = scene(trial)
+  expect caption == "{overhead.name}, {tenths / 10}.{tenths % 10} m"
+
+  (area, stonework) = (bounds(0.0, 0.0, 213.0, 155.0), ink.extent(building(trial)))
+  expect view_within(shapes, area).scale >= 0.55 * view_within(building(trial), area).scale
+
+  // It's at its true height, or else it's clear of the building and both supports are broken.
+  underside = shapes
+      .map(shape => ink.extent([shape]))
+      .filter(span => span.low.x < stonework.low.x and span.high.x > stonework.high.x)
+      .map(span => span.low.y)
+      .min_by(y => y)
+    else panic("something spans it")
+  gaps = shapes.count(shape => shape.stroke == :bare)
+  expect if gaps == 0 {
+    underside == 10.0 * F64(tenths)
+  } else {
+    gaps == 2 and stonework.high.y < underside < 10.0 * F64(tenths)
+  }
+
+  check_sketch_fits(trial, 20)
 }
