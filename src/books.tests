@@ -43,5 +43,19 @@ pub fn edited(first: Kind, edits: Edits) -> List<Rule> {
   book
 }
 
+// A street of any length, which grows slowly because every third hazard is out of reach.
+pub fn gentle_street(length: Size) -> List<Hazard> {
+  cycle: List<Hazard> = [
+    :underfoot(:crossing, none),
+    :overhead(:wires, 9999),
+    :underfoot(:manhole, none),
+  ]
+  List.filled_by(length, index => if index == 17 {
+    :overhead(:bridge, none)
+  } else {
+    cycle[index % 3]
+  })
+}
+
 // Any hazards, but few enough that a journey is quick.
 pub type ShortStreet = List<Hazard> where 1 <= it.size <= 7

@@ -10,6 +10,7 @@ import ./physics
 import ./piece { Kind, Piece }
 import ./reading { arrows_in, crosses, extent_of_words, is_inside, marks_in, on_page }
 import ./rules { Rule }
+import ./street { Street }
 import ./vec { Bounds, Vec, vec }
 
 table Subject | words: Str {
@@ -75,9 +76,9 @@ fn Subject.is_in_plain_view(self, pieces: [Piece], patches: [Patch], view: View)
 }
 
 // Returns how many callouts there are.
-fn check_callouts(seed: Int, book: [Rule]) -> Int {
-  trials = journey.tow(seed, book)
-  (svg, building) = (page.render(seed, book, trials), trials[13].after)
+fn check_callouts(seed: Int, book: [Rule], hazards: Street? = none) -> Int {
+  trials = journey.tow(seed, book, hazards)
+  (svg, building) = (page.render(seed, book, trials), trials[trials.size - 1].after)
   var scrap = Sheet(random.new(0))
   view = figure.draw(edit scrap, building, page.figure_area(trials.size))
   patches = patches_of(building.pieces, view)
@@ -113,4 +114,9 @@ test "each arrow ends on what it names and crosses no words, and no callout is l
 test "so it is with edited rules" (seed: Int, first: Kind, edits: books.Edits) {
   set_time_limit(120s)
   _ = check_callouts(seed, books.edited(first, edits))
+}
+
+test "so it is on a short street and a long one" {
+  set_time_limit(120s)
+  _ = check_callouts(each(1, 2), rules.standard(), books.gentle_street(each(1, 8, 20)))
 }

@@ -1,4 +1,7 @@
+import random
+import ./books
 import ./journey
+import ./reading
 import ./rules
 import ./street { Hazard }
 
@@ -26,4 +29,27 @@ test "a trial is written in the same hand, however long the street is" {
   (length, longest) = (each(1..=20), flusters(20))
   expect flusters(length) == longest[..length]
   expect longest[..5].all(fluster => fluster < 0.1) and longest[13..].all(fluster => fluster == 1.0)
+}
+
+test "on a street of any length, the notes fill the column, and no line touches another" {
+  set_time_limit(120s)
+  (length, book) = (each(1, 2, 5, 9, 13, 14, 15, 18, 20), each(rules.standard(), []))
+  written = notes.write(length, journey.tow(length, book, books.gentle_street(length)))
+  area = Bounds { low: vec(0.0, 0.0), high: vec(565.0, 1935.0) }
+  lines = arrange_within(written, area)
+  expect lines.map(line => line.text).join(" ") == written.map(note => note.text()).join(" ")
+  expect lines.all(
+    line => line.hand.size > 16.0 and line.start.x + line.hand.width(line.text) <= 565.01
+  )
+  expect 1800.0 < lines[lines.size - 1].start.y <= 1935.01
+
+  // A line's underlining comes straight after it, and counts as part of it.
+  var sheet = Sheet(random.new(length)), above = Set<(Int, Int)>(), current = Set<(Int, Int)>()
+  draw(edit sheet, written, area)
+  for tag in sheet.html().xml().lines() {
+    if tag.contains("aria-label") { above.add_all(replace(edit current, Set())) }
+    squares = reading.squares_inked(tag)
+    expect not squares.has_any(above)
+    current.add_all(squares)
+  }
 }

@@ -1,3 +1,4 @@
+import ./books
 import ./journey
 import ./piece { Kind }
 import ./reading { arrows_in, crosses, extent_of_words, is_inside, labels_in, marks_in }
@@ -97,4 +98,25 @@ test "on street 17, the gargoyle's arrow reaches it, and the chapel's misses the
   expect ["gargoyle's gargoyle", "wheel (aspirational)", "Our Lady of the Overhang"].all(
     text => extent_of_words(svg, text) is some(words) and not crosses(to_chapel, words)
   )
+}
+
+test "at any length, the page has a sketch and a note for each hazard, and nothing runs off it" {
+  set_time_limit(120s)
+  (length, book) = (each(1, 4, 5, 11, 15, 20), rules.standard())
+  trials = journey.tow(3, book, books.gentle_street(length))
+  svg = render(3, book, trials)
+  labels = labels_in(svg)
+  expect writing(svg).contains("Street no. 3.")
+  expect writing(svg).ends_with(notes.write(3, trials).map(note => note.text()).join(" "))
+  expect labels.filter_map(label => label.0.to_int()) == List.filled_by(length, index => index + 1)
+
+  whole = bounds(0.0, 0.0, F64(paper.width), F64(paper.height))
+  expect marks_in(svg).all(mark => mark.corners.all(corner => whole.has(corner)))
+  expect labels.all(label => whole.has(label.1))
+
+  // The finished building is below the sketches, and clear of the arrow from the last one.
+  building = figure.footprint(trials[length - 1].after, figure_area(length))
+  expect building.all(box => box.low.y > sketch_area(length).high.y)
+  last_arrow = arrows_in(svg)[length - 1]
+  expect not building.any(box => crosses(last_arrow, box))
 }

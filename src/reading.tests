@@ -52,6 +52,29 @@ pub fn extent_of_words(svg: Str, words: Str) -> Bounds? {
   Bounds.around(corners_of(path))
 }
 
+// The squares, two pixels wide, that one tag's strokes pass through.
+pub fn squares_inked(tag: Str) -> Set<(Int, Int)> {
+  var squares = Set<(Int, Int)>()
+  for stroke in attribute(tag, "d")[1..].split('M') {
+    corners = corners_of("M" + stroke.replace("S", "L"))
+    for index in 1..corners.size {
+      (from, to) = (corners[index - 1], corners[index])
+      steps = 1 + (to.minus(from).length().to_int() else panic("finite"))
+      for step in 0..=steps {
+        point = from.toward(to, F64(step) / F64(steps)).times(0.5)
+        squares.add(
+          (
+            point.x.floor().to_int() else panic("finite"),
+            point.y.floor().to_int() else panic("finite"),
+          )
+        )
+      }
+    }
+  }
+
+  squares
+}
+
 // The shafts of the arrows, in the order that they were drawn, each from its tail to its tip.
 pub fn arrows_in(svg: Str) -> List<List<Vec>> {
   marks_in(svg)
