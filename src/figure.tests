@@ -28,7 +28,9 @@ test "the large drawing has every standing piece, where it stands, and no other 
   Drawing { pieces, view, marks, .. } = each_drawing()
   var stonework = List<ink.Shape>()
   for number, piece in reverse pieces {
-    if not piece.is_lost { stonework += masonry.shapes(piece, number) }
+    if not piece.is_lost {
+      stonework += masonry.shapes(piece, number, masonry.coat_of(pieces, number))
+    }
   }
 
   // It comes after the road and the tractor, and before the engineer's marks, which are in red.

@@ -14,7 +14,12 @@ pub table Colour | code: Str | shaded_code: Str {
   slate          | "#93a5b8" | "#6a7d95"
   copper         | "#93c0aa" | "#649a84"
   tile           | "#cb7b5b" | "#a85c40"
-  beast          | "#aeb19e" | "#858a7a"
+  lichen         | "#d5dfc0" | "#c0cca8"
+  marble         | "#d9e3ee" | "#bfccdb"
+  sandstone      | "#f0d58e" | "#e0c276"
+  moss           | "#54735c" | "#46624e"
+  basalt         | "#5c6a8c" | "#4c5977"
+  ironstone      | "#86644a" | "#73543d"
   dark           | "#3c3f58" | "#2b2d42"
   gold           | "#edc254" | "#c8962f"
   ruby           | "#c8484d" | "#9e3338"

@@ -165,7 +165,7 @@ fn rose(frame: Frame) -> List<Shape> {
     + rose_window(frame.at(0.0, 1.0 - radius / frame.along.length()), radius)
 }
 
-fn gargoyle(frame: Frame) -> List<Shape> {
+fn gargoyle(frame: Frame, coat: Colour) -> List<Shape> {
   wing = [
     (0.2, 0.5),
     (1.0, 0.52),
@@ -202,9 +202,9 @@ fn gargoyle(frame: Frame) -> List<Shape> {
     (-0.66, 0.08),
   ]
   [
-    solid(:beast, frame.path(wing)).shaded(),
+    solid(coat, frame.path(wing)).shaded().inked(:ink, 0.7),
     line(frame.path([(1.1, 0.26), (0.9, 0.5), (0.75, 0.16)])).fine(),
-    solid(:beast, frame.path(body)),
+    solid(coat, frame.path(body)).inked(:ink, 0.7),
     solid(:paper, circle(frame.at(0.24, 0.79), frame.across.length() * 0.15, 6)).fine(),
     line(frame.path([(0.24, 0.79), (0.24, 0.805)])).fine().inked(:ink, 1.2),
     line(frame.path([(-0.16, 0.87), (-0.26, 1.02), (-0.45, 1.08)])).fine().inked(:ruby, 1.0),
@@ -422,18 +422,38 @@ fn nave() -> List<Shape> {
     + trailers()
 }
 
+const dark_coats: List<Colour> = [:moss, :basalt, :ironstone]
+const pale_coats: List<Colour> = [:lichen, :sandstone, :marble]
+
+// Dark and pale gargoyles alternate along a chain, so that each can be told from the one that it
+// sits on. The hue changes too, between those that share a host and from one pair to the next.
+pub fn coat_of(pieces: [Piece], number: Size) -> Colour {
+  host = pieces[number].host
+  var below = 0, bearer = host
+  while pieces[bearer].kind == :gargoyle {
+    below += 1
+    bearer = pieces[bearer].host
+  }
+
+  elders = pieces[..number].count(
+    other => other.kind == :gargoyle and other.host == host and not other.is_lost
+  )
+  coats = if below % 2 == 0 { dark_coats } else { pale_coats }
+  coats[(below / 2 + elders) % coats.size]
+}
+
 // A piece is drawn behind its host, which hides the joint.
 pub fn building_shapes(pieces: [Piece]) -> List<Shape> {
   var found = List<Shape>()
   for number, piece in reverse pieces {
-    if not piece.is_lost { found += shapes(piece, number) }
+    if not piece.is_lost { found += shapes(piece, number, coat_of(pieces, number)) }
   }
 
   found
 }
 
-// `number` is the piece's own, and only varies the colour of a roof.
-pub fn shapes(piece: Piece, number: Int) -> List<Shape> {
+// `number` is the piece's own, and only varies the colour of a roof. `coat` is for a gargoyle.
+pub fn shapes(piece: Piece, number: Int, coat: Colour = :moss) -> List<Shape> {
   frame = frame_of(piece)
   match piece.kind {
     :nave => nave()
@@ -443,7 +463,7 @@ pub fn shapes(piece: Piece, number: Int) -> List<Shape> {
     :arch => arch(piece)
     :chapel => chapel(frame)
     :pinnacle => pinnacle(frame)
-    :gargoyle => gargoyle(frame.belly_down())
+    :gargoyle => gargoyle(frame.belly_down(), coat)
     :rose => rose(frame)
     :bell => bell(frame)
   }

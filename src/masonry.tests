@@ -1,8 +1,12 @@
+import random
 import ./cathedral { Cathedral }
+import ./ink { Sheet }
+import ./figure
 import ./journey
-import ./piece { Kind }
+import ./piece { Kind, Point, Shoot }
 import ./reading
 import ./rules
+import ./vec { bounds }
 
 // A point within 2 cm of an edge touches it.
 fn touches(shape: Shape, point: Vec) -> Bool {
@@ -53,4 +57,45 @@ test "no two kinds of piece look alike" {
   looks =
     Kind.all.map(kind => shapes(Piece { ..tower, kind, leg: 500 }, 0).map(shape => shape.fill))
   expect looks.all(look => looks.count(other => other == look) == 1)
+}
+
+// Reads each gargoyle's wing and body back from the large drawing, where they're found by their
+// outlines. Returns how many sit on another.
+fn check_gargoyles(building: Cathedral) -> Int {
+  var sheet = Sheet(random.new(1))
+  view = figure.draw(edit sheet, building, bounds(150.0, 590.0, 1580.0, 1190.0))
+  marks = reading.marks_in(sheet.html().xml())
+  fills = building.pieces.map(piece => {
+    if piece.kind != :gargoyle or piece.is_lost { return List<Text>() }
+    shapes(piece, 0).filter(shape => shape.fill != :bare and not shape.is_fine).map(shape => {
+      (first, second) = (view.place(shape.points[0]), view.place(shape.points[1]))
+      mark = marks.first_where(
+        mark => reading.is_at(mark.corners[0], first) and reading.is_at(mark.corners[1], second)
+      )
+      mark?.fill else panic("it isn't drawn where it stands")
+    })
+  })
+
+  var riders = 0
+  for number, piece in building.pieces {
+    if fills[number].is_empty() or fills[piece.host].is_empty() { continue }
+    riders += 1
+    expect fills[number].all(
+      own => fills[piece.host].all(under => reading.contrast(own, under) >= 3.0)
+    )
+  }
+
+  riders
+}
+
+test "each gargoyle contrasts with the one that it sits on" {
+  swarm = "nave -> gargoyle\ngargoyle -> gargoyle gargoyle\ncut gargoyle -> gargoyle"
+  (seed, book) = each((664, rules.standard()), (17, rules.standard()), (1, rules.parse(swarm)))
+  expect check_gargoyles(journey.tow(seed, book)[13].after) >= 10
+}
+
+test "gargoyles that share a host have different coats" {
+  beast = Shoot { kind: :gargoyle, along: 90, reach: Point { x: 500, y: 200 }, scale: 100 }
+  building = Cathedral.new().with_shoots(1, [beast, beast, beast]) else panic("it fell")
+  expect Set.of([2, 3, 4].map(number => coat_of(building.pieces, number))).size == 3
 }

@@ -93,7 +93,8 @@ test "on street 17, the gargoyle's arrow reaches it, and the chapel's misses the
     arrows_in(svg).last_items(4) else panic("there are four")
   stone = marks_in(svg)
     .last_where(mark => mark.fill != "none" and is_inside(mark.corners, to_gargoyle[8]))
-  expect stone?.fill == ink.Colour.beast.code
+  coats = [ink.Colour.lichen, :marble, :sandstone, :moss, :basalt, :ironstone]
+  expect coats.any(coat => stone?.fill == coat.code)
 
   expect ["gargoyle's gargoyle", "wheel (aspirational)", "Our Lady of the Overhang"].all(
     text => extent_of_words(svg, text) is some(words) and not crosses(to_chapel, words)

@@ -132,3 +132,21 @@ pub fn Mark.shows(self, shape: Shape, view: View) -> Bool {
   @stroke == shape.stroke.code
     and @fill == if shape.is_shaded { shape.fill.shaded_code } else { shape.fill.code }
 }
+
+// From 0 to 1.
+pub fn red_green_blue(code: Str) -> List<F64> {
+  [1, 3, 5].map(at => F64(code[at..at + 2].parse_digits(16) else panic("not a colour")) / 255.0)
+}
+
+// The ratio that's used to judge text on the web. Lines need 3 or more.
+pub fn contrast(one: Str, other: Str) -> F64 {
+  [darker, lighter] = [one, other]
+      .map(code => {
+        [red, green, blue] = red_green_blue(code).map(part => ((part + 0.055) / 1.055).pow(2.4))
+          else panic("there are three")
+        0.2126 * red + 0.7152 * green + 0.0722 * blue + 0.05
+      })
+      .sorted_by(light => light)
+    else panic("there are two")
+  lighter / darker
+}

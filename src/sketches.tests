@@ -2,7 +2,7 @@ import random
 import ./books
 import ./cathedral { Overhead }
 import ./journey
-import ./reading
+import ./reading { contrast, red_green_blue }
 import ./rules
 import ./street { Hazard }
 import ./vec { Vec }
@@ -79,24 +79,6 @@ test "every trial is drawn, in order, with its number and its caption" {
 test "the bridges of street 664 aren't brick red, like the regrowth in front of them" {
   (shapes, caption) = scene(journey.tow(664, rules.standard())[each(7, 10) - 1])
   expect caption.starts_with("bridge") and not shapes.any(shape => shape.fill == :tile)
-}
-
-// From 0 to 1.
-fn red_green_blue(code: Str) -> List<F64> {
-  [1, 3, 5].map(at => F64(code[at..at + 2].parse_digits(16) else panic("not a colour")) / 255.0)
-}
-
-// The ratio that's used to judge text on the web. Lines need 3 or more.
-fn contrast(one: Str, other: Str) -> F64 {
-  [darker, lighter] = [one, other]
-      .map(code => {
-        [red, green, blue] = red_green_blue(code).map(part => ((part + 0.055) / 1.055).pow(2.4))
-          else panic("there are three")
-        0.2126 * red + 0.7152 * green + 0.0722 * blue + 0.05
-      })
-      .sorted_by(light => light)
-    else panic("there are two")
-  lighter / darker
 }
 
 // Its hue is within 25° of pure red. That takes in pink and brick, but not timber.
