@@ -212,7 +212,7 @@ fn convoy(building: Cathedral) -> List<Shape> {
 }
 
 fn view_of(shapes: [Shape], area: Bounds) -> View {
-  View.fitting(shapes, area, 1.25, true, largest_scale)
+  View.fitting(shapes, area, 1.25, true, largest_scale).with_finer_pen_below(0.085)
 }
 
 // Boxes that together cover what `draw` would draw of the building.

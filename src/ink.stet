@@ -120,6 +120,11 @@ pub fn View.fitting(
   }
 }
 
+// Below `scale`, outlines would swallow the pieces, so the pen gets finer, down to half its width.
+pub fn View.with_finer_pen_below(self, scale: F64) -> View {
+  View { ..self, pen_width: @pen_width * (@scale / scale).clamp(0.5, 1.0) }
+}
+
 pub fn View.place(self, point: Vec) -> Vec { @origin.plus(vec(point.x, -point.y).times(@scale)) }
 
 pub type Sheet { marks: List<Html>, pub rng: Rng }

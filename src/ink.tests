@@ -19,3 +19,9 @@ test "a fitted view keeps wide and tall things inside their area" {
   view = View.fitting([shape], area, 1.0, true)
   expect view.scale == 0.5 and shape.points.all(point => area.has(view.place(point)))
 }
+
+test "the pen gets finer for a huge building, but never vanishes" {
+  (scale, pen_width) = each((4.0, 2.0), (0.75, 1.5), (0.01, 1.0))
+  view = View { origin: vec(0.0, 0.0), scale, pen_width: 2.0, shows_fine: true }
+  expect view.with_finer_pen_below(1.0).pen_width == pen_width
+}

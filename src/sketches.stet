@@ -93,7 +93,7 @@ fn view_within(shapes: [Shape], area: Bounds) -> View {
     min(largest_scale, area.size().y / whole.size().y),
   )
   road = min(view.origin.y, area.high.y + whole.low.y * view.scale)
-  View { ..view, origin: vec(view.origin.x, road) }
+  View { ..view, origin: vec(view.origin.x, road) }.with_finer_pen_below(0.013)
 }
 
 fn draw_one(edit sheet: Sheet, trial: Trial, cell: Bounds) {
