@@ -112,6 +112,7 @@ fn propose(building: Cathedral, rules: [Rule], bud: Bud, edit rng: Rng) -> Propo
     follows_rule(proposal.building.pieces, proposal.sprouting, rules)
       and proposal.building.pieces[..proposal.sprouting.first] == building.pieces
       and proposal.sprouting.site == bud.site
+      and proposal.sprouting.rule == bud.rule
   }
 
   designed = try shoots.design(building, bud.site, rules[bud.rule].shoots, bud.layout, edit rng)
@@ -142,6 +143,8 @@ fn propose(building: Cathedral, rules: [Rule], bud: Bud, edit rng: Rng) -> Propo
 fn Growth.sprout_one(edit self, rules: [Rule], choices: [Bud], aim: Aim, edit rng: Rng) -> Outcome {
   proved require all_apply(choices, @building.pieces, rules)
   claim if result != :grew { self == old self }
+  claim if result == :out_of_stone { lacks_stone(@building.pieces.size, rules) }
+  claim @is_out_of_stone == old @is_out_of_stone and @keeps_to_stone(old @building)
   claim if result == :grew {
     is_step(old self, self, choices, rules)
       and aim.is_served((old @building).pieces, @building.pieces)
@@ -155,10 +158,11 @@ fn Growth.sprout_one(edit self, rules: [Rule], choices: [Bud], aim: Aim, edit rn
   for _ in 0..patience {
     var best: Proposal? = none
     for _ in 0..proposals_per_choice {
-      // Only a proposal that follows its rule and serves the aim is ever kept.
+      // Only a proposal that follows its rule, serves the aim and has its stone is ever kept.
       invariant if best is some(kept) {
         is_sprouted(@building.pieces, kept.building.pieces, kept.sprouting, choices, rules)
           and aim.is_served(@building.pieces, kept.building.pieces)
+          and kept.building.pieces.size <= 1002
       }
 
       bud = rng.choice(choices) else return :found_nothing
@@ -187,6 +191,8 @@ fn Growth.sprout_one(edit self, rules: [Rule], choices: [Bud], aim: Aim, edit rn
 fn Growth.sprout_anywhere(edit self, rules: [Rule], choices: [Bud], aim: Aim) -> Outcome {
   proved require all_apply(choices, @building.pieces, rules)
   claim if result != :grew { self == old self }
+  claim if result == :out_of_stone { lacks_stone(@building.pieces.size, rules) }
+  claim @is_out_of_stone == old @is_out_of_stone and @keeps_to_stone(old @building)
   claim if result == :grew {
     is_step(old self, self, choices, rules)
       and aim.is_served((old @building).pieces, @building.pieces)
@@ -219,6 +225,7 @@ pub fn answer_lean(
   edit rng: Rng,
 ) -> Growth {
   claim result.comes_from(building, rules, :lean(low_side))
+  claim result.keeps_to_stone(building) and result.blames_stone_fairly(rules)
 
   zeal = rng.between(10, 17)
   var growth = Growth { building }
@@ -283,6 +290,7 @@ pub fn answer_pruning(
   }
 
   claim result.comes_from(building, rules, :pruning(lost))
+  claim result.keeps_to_stone(building) and result.blames_stone_fairly(rules)
 
   var growth = Growth { building }
   for stump in lost {
@@ -382,4 +390,18 @@ spec fn works_against(before: [Piece], after: [Piece], low_side: Side) -> Bool {
 
 pub spec fn Growth.comes_from(self, start: Cathedral, rules: [Rule], cause: Cause) -> Bool {
   is_grown(start.pieces, @building.pieces, @sproutings, rules, cause)
+}
+
+// With the two pieces that left the yard, 1,000 new ones make 1,002.
+pub spec fn Growth.keeps_to_stone(self, start: Cathedral) -> Bool {
+  start.pieces.size <= @building.pieces.size <= max(start.pieces.size, 1002)
+}
+
+pub spec fn Growth.blames_stone_fairly(self, rules: [Rule]) -> Bool {
+  if @is_out_of_stone { lacks_stone(@building.pieces.size, rules) }
+}
+
+// With this many pieces built, there's a rule that needs more stone than is left.
+pub spec fn lacks_stone(built: Int, rules: [Rule]) -> Bool {
+  any rule in rules { built + rule.shoots.size > 1002 }
 }

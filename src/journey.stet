@@ -59,6 +59,7 @@ fn wobble(
   edit rng: Rng,
 ) -> Trial {
   claim result.number == number and result.before == before and is_true_record(result, rules)
+  claim if before.pieces.size <= 1002 { accounts_for_stone(result, rules) }
   claim spares_the_yard(result.event) and is_meeting(result.event, :underfoot(bump, given_size))
 
   drawn_size = rng.between(bump.least, bump.most)
@@ -88,6 +89,7 @@ fn duck(
   edit rng: Rng,
 ) -> Trial {
   claim result.number == number and result.before == before and is_true_record(result, rules)
+  claim if before.pieces.size <= 1002 { accounts_for_stone(result, rules) }
   claim spares_the_yard(result.event) and is_meeting(result.event, :overhead(overhead, height))
 
   obstacle = street.obstacle_for(overhead, height, before, edit rng)
@@ -129,6 +131,8 @@ pub fn tow(seed: Int, rules: [Rule], given: Street? = none) -> List<Trial> uses 
     }
   }
 
+  claim every trial in result { accounts_for_stone(trial, rules) }
+
   // No bridge or wire is low enough to touch the cathedral that left the yard.
   claim every trial in result { spares_the_yard(trial.event) }
 
@@ -144,10 +148,11 @@ pub fn tow(seed: Int, rules: [Rule], given: Street? = none) -> List<Trial> uses 
   drawn = street.lay_out(edit rng)
   hazards = given else drawn
   for index, hazard in hazards {
-    invariant trials.size == index
+    invariant trials.size == index and building.pieces.size <= 1002
     invariant has_no_strays(building.pieces, rules)
     invariant building == if index == 0 { Cathedral.new() } else { trials[index - 1].after }
     invariant every at, done in trials { done.number == at + 1 and is_true_record(done, rules) }
+    invariant every at, done in trials { is_meeting(done.event, hazards[at]) }
     invariant if index > 0 { trials[0].before == Cathedral.new() }
 
     bumps_met = hazards[..index].count(earlier => earlier is :underfoot(_, _))
@@ -183,6 +188,13 @@ spec fn is_true_record(trial: Trial, rules: [Rule]) -> Bool {
       and every piece in before { piece.is_lost or not is_in_way(piece, obstacle) }
     :went_round(obstacle) => is_unchanged and not is_over_wheels(remains(before, obstacle))
   }
+}
+
+// No more than 1,000 pieces have ever been added to the two that left the yard, and the stone is
+// blamed only when it's short.
+spec fn accounts_for_stone(trial: Trial, rules: [Rule]) -> Bool {
+  built = trial.after.pieces.size
+  built <= 1002 and if trial.is_out_of_stone { growth.lacks_stone(built, rules) }
 }
 
 // It's this hazard, with the figure that was given. If none was, a bump is of a usual size.

@@ -28,6 +28,7 @@ pub type Street = List<Hazard> where 1 <= it.size <= longest
 // there's been time to grow into them.
 pub fn lay_out(edit rng: Rng) -> Street {
   claim result.size == usual_length
+  claim every hazard in result { hazard is :underfoot(_, none) | :overhead(_, none) }
 
   var hazards: List<Hazard> = [:underfoot(:pothole, none)]
   while hazards.size < usual_length {
