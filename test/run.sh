@@ -19,3 +19,23 @@ done
 python3 -c 'print(open("my.rules").read() * 500, "tower ->", "bell " * 100000)' > huge.rules
 "$PROGRAM" --rules huge.rules --out huge.svg
 grep -q 'One more buttress should do' huge.svg
+
+# The longest, roughest street runs out of stone, and its page has twenty sketches.
+yes 'cobbles 100' | head -20 > rough.street
+"$PROGRAM" 1 --street rough.street --out rough.svg
+python3 - <<'END'
+import re, xml.dom.minidom as dom
+paths = dom.parse("rough.svg").getElementsByTagName("path")
+labels = [path.getAttribute("aria-label") for path in paths if path.hasAttribute("aria-label")]
+assert sum(label.startswith("cobbles, ") for label in labels) == 20
+ending = re.search(r"Trial 20\.(.*) Arrived\. ([\d,]+) pieces", " ".join(labels))
+assert "Out of stone." in ending[1] and int(ending[2].replace(",", "")) <= 1002
+END
+
+# A link to the street's file is no way round its protection.
+cp rough.street kept.street
+ln -s rough.street link.street
+status=0
+"$PROGRAM" --street rough.street --print-street --out link.street 2> refusal || status=$?
+[ "$status" = 2 ]
+cmp rough.street kept.street
