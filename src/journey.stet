@@ -149,7 +149,7 @@ pub fn tow(seed: Int, rules: [Rule], given: Street? = none) -> List<Trial> uses 
   hazards = given else drawn
   for index, hazard in hazards {
     invariant trials.size == index and building.pieces.size <= 1002
-    invariant has_no_strays(building.pieces, rules)
+    invariant has_no_strays(building.pieces, rules)  // `adds_no_strays` keeps this true.
     invariant building == if index == 0 { Cathedral.new() } else { trials[index - 1].after }
     invariant every at, done in trials { done.number == at + 1 and is_true_record(done, rules) }
     invariant every at, done in trials { is_meeting(done.event, hazards[at]) }
