@@ -40,8 +40,8 @@
 - The aim for a bump above its range is rounded to the nearest piece. It's only an aim: the engineer
   still stops when nothing more helps. A bump below its range gets the usual aim.
 - When stone is short, a smaller rule may be used in place of one that needs too much. "Out of
-  stone." means that growth stopped where there was too little for any rule that applied, or for a
-  use that had room and would have served.
+  stone." means that growth stopped where a rule that applied needed more than was left. So a rule
+  of more than 1,000 pieces can bring it on at any time.
 - A buttress that slopes down is lost only with its host, and leaves no stump. So a `cut buttress`
   rule needs one that has fanned upward, and the standard `cut buttress` line always shows ×0.
 - A rare street opens differently from the spec's story: on about 1 in 400, such as 878 and 1810, the
@@ -76,6 +76,8 @@
   are red, and a bridge's deck is blank so that they and the lost ones show against it.
 - A bridge or wire that's far above the building is sketched lower, with a break in its supports.
   The caption gives its true height.
+- Dark and pale gargoyles alternate along a chain, in three hues each. The sketches show no coats.
+  A very large building is drawn with a finer pen.
 - A callout is left out only if there's no such piece, if every one is hidden behind other
   stonework, or if there's no gap for its words.
 - A drop of tea may miss the paper.

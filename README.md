@@ -2,7 +2,7 @@
 
 Tows a modest cathedral down a bumpy street. Each wobble sprouts stonework that causes the next
 wobble, and low bridges and tram wires only make it bushier. You get an SVG page from the engineer's
-notebook: fourteen small trials, one enormous stone thicket on casters, and the notes.
+notebook: a small sketch of each trial, one enormous stone thicket on casters, and the notes.
 
 ## Running it
 
@@ -27,11 +27,40 @@ Any rule with one, two or three pieces after the arrow can grow where there's fr
 pieces fan out if they'd crowd each other. A rule of four or more is accepted, but may never fit. A
 `cut buttress` rule needs a buttress that has fanned upward, since no other leaves a stump.
 
-It exits with 2 for a mistake in the options or the rules, and 1 if it can't write its output.
+To lay out your own street, write a file or start from a seed's fourteen hazards:
+
+    tmp/main 9 --print-street > my.street
+    echo 'low bridge 31.5' >> my.street
+    tmp/main 9 --street my.street --out page.svg
+
+A street has 1 to 20 hazards, one to a line, and `#` starts a comment. Each may be followed by a
+figure, and the seed chooses any that's left out. `low bridge` and `tram wires` take a height from
+24.0 to 999.9 metres, with at most one decimal. A bump takes a whole number of centimetres from 1 to
+100:
+
+| Bump           | Usual range, in cm |
+|----------------|--------------------|
+| pothole        | 12 to 30           |
+| cobbles        | 5 to 12            |
+| kerb           | 10 to 18           |
+| open manhole   | 20 to 40           |
+| level crossing | 6 to 15            |
+| road hump      | 10 to 25           |
+
+Above its range, the engineer aims for more pieces in proportion: twice as many for a 60 cm pothole
+as for a 30 cm one. The first three bumps each try the next of the first three rules. A journey has
+stone for 1,000 new pieces, counting any that are lost, and the notes say when it's "Out of stone."
+
+Editing a street from some line on leaves the trials before it as they were. A printed street, given
+back with the same seed and rules, gives the same page. `--print-street` can't go with `--notes` or
+`--print-rules`.
+
+It exits with 2 for a mistake in the options, the rules or the street, and 1 if it can't write its
+output.
 
 ## What's proved
 
-For any seed and rules, at every stage of the journey, provided that the program doesn't crash:
+For any seed, rules and street, at every stage of the journey, provided that the program doesn't crash:
 
 - While the building stands level, there's a wheel on the road to each side of its centre of gravity.
   That's checked on every change, and a change that would topple it isn't made. The proof is that
@@ -48,9 +77,13 @@ For any seed and rules, at every stage of the journey, provided that the program
   carried. What grows back comes from those stumps, or from that same regrowth.
 - The journey's record has it going round an obstacle only if the pruning would have toppled it, and
   clearing one only if nothing was in the way. No obstacle touches the cathedral that left the yard.
+- A street that's given gets one trial for each hazard, in order, and a figure that's given is used
+  exactly. A bump with no size is within its usual range. Reading the file is only tested.
+- No more than 1,000 new pieces are ever built. The record says that a trial is out of stone only if
+  some rule needs more than is left. That it says so whenever it should is only tested.
 
-Whatever the options, nothing is saved to `--out` if it's the file that `--rules` names, as checked
-just before saving.
+Whatever the options, nothing is saved to `--out` if it's the file that `--rules` or `--street`
+names, as checked just before saving.
 
 The compiler also checks that the journey and the page can't use a clock, a file or any randomness
 but the seed's.
@@ -62,12 +95,18 @@ on trust what each piece weighs, where that weight acts, and which wheels reach 
 
 - Those three figures, against sums done by hand, and the offset, height and wheelbase that go into
   a lean's angle, against a separate calculation from the pieces.
-- The rules file is read as it's written, and the journey is that of your seed and rules.
-- Anything grows at all. With the standard rules it's a thicket, and a pruning comes back bushier.
+- The files of rules and streets are read as they're written, and the journey is that of your seed,
+  rules and street.
+- A street's later hazards don't change its earlier trials, and a printed street gives the same
+  page.
+- The first three bumps try the first three rules, and a big bump gets more pieces in proportion.
+- Anything grows at all. With the standard rules it's a thicket, and a pruning comes back bushier
+  while the stone lasts.
 - Every rule of up to three pieces can grow on a lone host or stump, with at least a quarter of each
   piece in view. No standard rule fans out, and a few standard streets are pinned.
-- A wobble goes unanswered only if no rule has a place where it would often fit and help.
-- Each trial meets the street's hazard, and every bump gives some lean.
+- A wobble goes unanswered only if no rule has a place where it would often fit and help, or the
+  stone has run out.
+- Each trial meets the hazard of the seed's own street, and every bump gives some lean.
 - Casters keep clear of the trailers and of each other.
 - Each fact in the notes matches the street and the buildings before and after its trial, and is on
   the page. So does the count beside each rule.
@@ -76,5 +115,8 @@ on trust what each piece weighs, where that weight acts, and which wheels reach 
 - Each callout's arrow ends on a part of what it names that's in view, and no arrow crosses its
   words. A callout is there if its subject is in plain view.
 - In a sketch, only new pieces are red, and new and lost ones contrast with any obstacle behind them.
+- On short and long streets, each sketch stays in its own cell, no line of the notes touches
+  another, and no drawing runs off the paper. A building stays legible under a very high bridge.
+- In the large drawing, each gargoyle's colour contrasts with that of the one it sits on.
 - As drawn, each joint is inside both of its pieces, and rolling wheels touch the road.
-- The same seed and rules give the same page, byte for byte, on one machine.
+- The same seed, rules and street give the same page, byte for byte, on one machine.
