@@ -1,12 +1,10 @@
 # Notes
 
 ## Open questions about the spec
-- Does size matter at the first three bumps? They're to be treated as the first three trials always
-  were, but a bump above its range is to get more pieces. I took both to apply: the engineer tries
-  the next rule in the book first, and the usual aim of one piece is scaled up like any other. So a
-  60 cm pothole at the start aims for two.
-- Should a lean have a limit? None was given, so a very big bump can lean a tall building with a
-  short wheelbase by more than 90°. The note and the sketch give that angle, and it carries on.
+- What should a bridge below 11.0 m do? It's to cut what reaches above it, but the nave's centre line
+  is at 11.0 m, and the nave is never lost (rule 2). Nor can the nave pass through uncut (rule 5). So
+  the convoy goes round, nothing is cut, and the note says why. That takes in most real bridges. The
+  other way would be to let the nave alone through and cut all the rest, as an exception to rule 5.
 
 ## Rules that must always hold
 1. The building has its weight over its wheels.
@@ -34,11 +32,16 @@
 - A seed's own street has 14 hazards. The first is a pothole, and two bridges and one set of wires
   come among trials 6 to 13.
 - A bridge or wire with no height given is set to the height of the building that meets it, but
-  never so low as to touch the cathedral that left the yard. Nor is it set above 999.9 m, since the
+  never below 24.0 m, even once the yard's tower has gone. Nor is it set above 999.9 m, since the
   printed street couldn't then be given back.
+- A height that's given may be as low as 3.0 m. The tower that left the yard is cut like any other,
+  and its stump follows the `cut tower` rules.
 - A street's figure is plain digits, with no sign or unit. `--print-rules` reads neither file.
 - The aim for a bump above its range is rounded to the nearest piece. It's only an aim: the engineer
   still stops when nothing more helps. A bump below its range gets the usual aim.
+- Size counts at the first three bumps too. The next rule in the book is tried first, and the usual
+  aim of one piece is scaled up like any other, so a 60 cm pothole at the start aims for two.
+- A lean has no limit, and may pass 90°. The note and the sketch give that angle, and it carries on.
 - When stone is short, a smaller rule may be used in place of one that needs too much. "Out of
   stone." means that growth stopped where a rule that applied needed more than was left. So a rule
   of more than 1,000 pieces can bring it on at any time.
@@ -50,11 +53,12 @@
   its weight lies, measured from the average position of the wheels that touch the road. Exactly
   level counts as heavy to the east.
 - Weight over wheels is judged on the level, however far the building leans at a bump.
-- An obstacle judges a piece by its centre line, so a survivor's wing or coping may be drawn above
-  it. A bridge cuts every piece that reaches above it. Wires snag only spires, pinnacles, roses and
-  gargoyles, and pass the rest. Regrowth starts after the obstacle, so it may be taller.
-- If a pruning would topple the building, the convoy goes round, nothing is cut, and the note says
-  so.
+- An obstacle judges a piece by its centre line, so a survivor's wing or coping, or the nave's roof,
+  may be drawn above it. A bridge cuts every piece that reaches above it. Wires, however low, snag
+  only spires, pinnacles, roses and gargoyles, and pass the rest. Regrowth starts after the obstacle,
+  so it may be taller.
+- If a pruning would take the nave or topple the building, the convoy goes round, nothing is cut,
+  and the note says which.
 - One use of a rule is judged as a whole: its pieces together have to work against the lean. The
   engineer keeps going past level, which causes the next wobble.
 - If no rule helps, nothing sprouts. "Found nothing in the rules that helped" means that every rule
@@ -76,6 +80,8 @@
   are red, and a bridge's deck is blank so that they and the lost ones show against it.
 - A bridge or wire that's far above the building is sketched lower, with a break in its supports.
   The caption gives its true height.
+- A bridge or wire below 24.0 m is sketched at its true height, with that height in its caption, even
+  if the convoy went round. Both it and the building can be made out.
 - Dark and pale gargoyles alternate along a chain, in three hues each. The sketches show no coats.
   A very large building is drawn with a finer pen.
 - A callout is left out only if there's no such piece, if every one is hidden behind other
