@@ -38,6 +38,7 @@ test "the picture and the notes are those of the seed and the rules that I gave"
 test "it hands over the standard rules to edit" with scenarios {
   with_tool(() => {
     expect run_command("--print-rules") == CommandResult { stdout: rules.standard_text }
+    expect rules.standard_text.contains("first three bumps")
   })
 }
 

@@ -1,5 +1,5 @@
 # What sprouts from what. The first three rules are tried first, one in each of the
-# first three trials. After that the seed chooses, so repeat a line to favour it.
+# first three bumps. After that the seed chooses, so repeat a line to favour it.
 #
 # The pieces are: tower spire buttress arch chapel pinnacle gargoyle rose bell,
 # and the nave, of which there's only one.
