@@ -222,15 +222,18 @@ pub spec fn is_in_way(piece: Piece, obstacle: Obstacle) -> Bool {
 }
 
 // Returns the building without what the obstacle strikes, or anything that those pieces carried.
-// Returns none if it would then fall over.
+// Returns none if it strikes the nave, or if what's left would fall over.
 pub fn Cathedral.pruned(self, obstacle: Obstacle) -> Cathedral? {
-  claim (result is not none) == is_over_wheels(remains(@pieces, obstacle))
+  claim (result is not none)
+    == (not is_in_way(@pieces[0], obstacle) and is_over_wheels(remains(@pieces, obstacle)))
   claim if result is some(after) { after.pieces == remains(@pieces, obstacle) }
 
   // Nothing is driven through the obstacle.
   claim if result is some(after) {
-    every piece in after.pieces[1..] { piece.is_lost or not is_in_way(piece, obstacle) }
+    every piece in after.pieces { piece.is_lost or not is_in_way(piece, obstacle) }
   }
+
+  if obstacle.strikes(@pieces[0]) { return none }
 
   var pieces = @pieces
   for number in 1..@pieces.size {

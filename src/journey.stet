@@ -15,11 +15,14 @@ const opening_bumps = 3
 
 pub data Wobble { bump: Bump, size: BumpSize, lean: Lean }
 
+// Why a pruning can't be risked.
+pub type Peril = losing_the_nave | toppling
+
 pub type Event =
   | wobbled(Wobble)
   | pruned(Obstacle, lost: List<Size>)
-  | cleared(Obstacle)     // It struck nothing.
-  | went_round(Obstacle)  // The pruning would have toppled the building.
+  | cleared(Obstacle)  // It struck nothing.
+  | went_round(Obstacle, Peril)
 
 pub data Trial {
   number: Int,  // from 1
@@ -36,7 +39,7 @@ pub fn Trial.added(self) -> [Piece] { @after.pieces[@before.pieces.size..] }
 pub fn Trial.hazard(self) -> Hazard {
   match @event {
     :wobbled(met) => :underfoot(met.bump, met.size)
-    :pruned(met, _) | :cleared(met) | :went_round(met) =>
+    :pruned(met, _) | :cleared(met) | :went_round(met, _) =>
       :overhead(met.overhead, met.clearance / 10)
   }
 }
@@ -94,7 +97,11 @@ fn duck(
 
   obstacle = street.obstacle_for(overhead, height, before, edit rng)
   unchanged = Trial { number, event: :cleared(obstacle), before, after: before, sproutings: [] }
-  cut = before.pruned(obstacle) else return Trial { ..unchanged, event: :went_round(obstacle) }
+  cut = before.pruned(obstacle) else {
+    peril: Peril = if obstacle.strikes(before.pieces[0]) { :losing_the_nave } else { :toppling }
+    return Trial { ..unchanged, event: :went_round(obstacle, peril) }
+  }
+
   var lost = List<Size>()
   for index, piece in cut.pieces {
     invariant lost == newly_lost(before.pieces, cut.pieces, index)
@@ -181,12 +188,16 @@ spec fn is_true_record(trial: Trial, rules: [Rule]) -> Bool {
     :wobbled(wobble) => is_real_lean(trial.before, wobble)
       and is_grown(before, after, trial.sproutings, rules, :lean(wobble.lean.side))
     :pruned(obstacle, lost) => lost.size > 0
+      and not is_in_way(before[0], obstacle)
       and lost == newly_lost(before, remains(before, obstacle), before.size)
       and is_over_wheels(remains(before, obstacle))
       and is_grown(remains(before, obstacle), after, trial.sproutings, rules, :pruning(lost))
     :cleared(obstacle) => is_unchanged
       and every piece in before { piece.is_lost or not is_in_way(piece, obstacle) }
-    :went_round(obstacle) => is_unchanged and not is_over_wheels(remains(before, obstacle))
+    :went_round(obstacle, :losing_the_nave) => is_unchanged and is_in_way(before[0], obstacle)
+    :went_round(obstacle, :toppling) => is_unchanged
+      and not is_in_way(before[0], obstacle)
+      and not is_over_wheels(remains(before, obstacle))
   }
 }
 
@@ -207,7 +218,7 @@ spec fn is_meeting(event: Event, hazard: Hazard) -> Bool {
       } else {
         bump.least <= wobble.size <= bump.most
       }
-    :pruned(obstacle, _) | :cleared(obstacle) | :went_round(obstacle) => hazard
+    :pruned(obstacle, _) | :cleared(obstacle) | :went_round(obstacle, _) => hazard
         is :overhead(overhead, height)
       and obstacle.overhead == overhead
       and if height is some(given) { obstacle.clearance == 10 * given }
@@ -225,7 +236,7 @@ spec fn spares_the_yard(event: Event) -> Bool {
     :wobbled(_) => true
     :pruned(obstacle, _)
       | :cleared(obstacle)
-      | :went_round(obstacle) => every piece in Cathedral.new().pieces {
+      | :went_round(obstacle, _) => every piece in Cathedral.new().pieces {
         not is_in_way(piece, obstacle)
       }
   }

@@ -44,7 +44,7 @@ fn audit_sproutings(trial: Trial, rules: [Rule]) {
       } else {
         expect sprouting.site.host >= trial.before.pieces.size
       }
-      :cleared(_) | :went_round(_) => panic("it sprouted for no reason")
+      :cleared(_) | :went_round(_, _) => panic("it sprouted for no reason")
     }
   }
 
@@ -69,7 +69,8 @@ fn audit_event(trial: Trial) {
       }
     }
     :cleared(obstacle) => expect not before.any(piece => physics.is_in_way(piece, obstacle))
-    :went_round(obstacle) => expect not is_standing(driven_under(before, obstacle))
+    :went_round(obstacle, :losing_the_nave) => expect physics.is_in_way(before[0], obstacle)
+    :went_round(obstacle, :toppling) => expect not is_standing(driven_under(before, obstacle))
   }
 
   expect trial.after.pieces[..before.size] == expected
@@ -82,7 +83,7 @@ fn audit_hazard(trial: Trial, hazard: Hazard) {
       expect hazard == :underfoot(wobble.bump, wobble.size)
         or (hazard == :underfoot(wobble.bump, none) and is_usual)
     }
-    :pruned(met, _) | :cleared(met) | :went_round(met) => {
+    :pruned(met, _) | :cleared(met) | :went_round(met, _) => {
       expect met.clearance % 10 == 0
       expect hazard == :overhead(met.overhead, met.clearance / 10)
         or hazard == :overhead(met.overhead, none)
@@ -198,7 +199,7 @@ test "a journey goes round the wires that would have toppled it, and carries on"
   rules = rulebook.parse(books.top_heavy)
   trials = tow(2, rules)
   audit(2, trials, rules)
-  expect trials[11].event == :went_round(Obstacle { overhead: :wires, clearance: 3520 })
+  expect trials[11].event == :went_round(Obstacle { overhead: :wires, clearance: 3520 }, :toppling)
   expect trials[11].after == trials[11].before
   expect trials[13].after.pieces.size > trials[11].after.pieces.size
 }
@@ -218,7 +219,9 @@ test "it goes round whatever would take its only prop" (seed: Int, overhead: Ove
   var rng = random.new(seed)
   rules = rulebook.standard()
   trial = duck(6, heavy, overhead, none, rules, fanning.layouts(rules), edit rng)
-  expect trial.event is :went_round(_) and trial.after == heavy and trial.sproutings.is_empty()
+  expect trial.event is :went_round(_, :toppling)
+    and trial.after == heavy
+    and trial.sproutings.is_empty()
 }
 
 test "a buttress that hangs low doesn't put a wheel among the trailers" {

@@ -136,7 +136,14 @@ fn Engineer.note(edit self, trial: Trial) -> Note {
     :wobbled(wobble) => @wobble_facts(trial, wobble)
     :pruned(obstacle, lost) => pruning_facts(obstacle, lost.size, trial.added().size)
     :cleared(obstacle) => [sighting(obstacle), "Lost nothing."]
-    :went_round(obstacle) => [sighting(obstacle), "That would have toppled it, so went round."]
+    :went_round(obstacle, :losing_the_nave) => [
+      sighting(obstacle),
+      "That would have taken the nave, so went round.",
+    ]
+    :went_round(obstacle, :toppling) => [
+      sighting(obstacle),
+      "That would have toppled it, so went round.",
+    ]
   }
 
   if trial.is_out_of_stone { facts.push("Out of stone.") }

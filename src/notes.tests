@@ -216,19 +216,24 @@ test "going round is owned up to on a real journey" {
     == ["Tram wires at 35.2 m.", "That would have toppled it, so went round."]
 }
 
-test "going round is owned up to" {
-  obstacle = Obstacle { overhead: :wires, clearance: 3000 }
+fn facts_of_going_round(obstacle: Obstacle, peril: journey.Peril) -> List<Text> {
   yard = Cathedral.new()
   trial = Trial {
     number: 1,
-    event: :went_round(obstacle),
+    event: :went_round(obstacle, peril),
     before: yard,
     after: yard,
     sproutings: [],
   }
 
-  expect write(1, [trial])[0].facts
+  write(1, [trial])[0].facts
+}
+
+test "going round is owned up to" {
+  expect facts_of_going_round(Obstacle { overhead: :wires, clearance: 3000 }, :toppling)
     == ["Tram wires at 30.0 m.", "That would have toppled it, so went round."]
+  expect facts_of_going_round(Obstacle { overhead: :bridge, clearance: 440 }, :losing_the_nave)
+    == ["Low bridge at 4.4 m.", "That would have taken the nave, so went round."]
 }
 
 test "street 664 keeps its notes, word for word" {

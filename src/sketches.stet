@@ -75,7 +75,7 @@ fn scene(trial: Trial) -> (List<Shape>, Text) {
       (leaning(trial, wobble), "{wobble.bump.noun}, {notes.tenths(wobble.lean.tenths)}°")
     :pruned(obstacle, _) | :cleared(obstacle) =>
       (ducking(trial, obstacle), "{obstacle.overhead.name}, {notes.metres(obstacle.clearance)}")
-    :went_round(_) => (building(trial), "went round")
+    :went_round(_, _) => (building(trial), "went round")
   }
 }
 

@@ -47,7 +47,7 @@ test "an obstacle is drawn across the whole building, at the height in its capti
   for trial in journey.tow(2, each(rules.standard(), [])) {
     obstacle = match trial.event {
       :pruned(met, _) | :cleared(met) => met
-      :wobbled(_) | :went_round(_) => continue
+      :wobbled(_) | :went_round(_, _) => continue
     }
 
     (shapes, caption) = scene(trial)

@@ -11,7 +11,7 @@ proof fn adds_no_strays(trial: Trial, rules: [Rule]) {
       grows_no_strays(before, after, trial.sproutings, rules, :lean(wobble.lean.side))
     :pruned(obstacle, lost) =>
       grows_no_strays(remains(before, obstacle), after, trial.sproutings, rules, :pruning(lost))
-    :cleared(_) | :went_round(_) => {}
+    :cleared(_) | :went_round(_, _) => {}
   }
 }
 
