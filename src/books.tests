@@ -1,4 +1,5 @@
 // Books of rules, and streets, that several modules' tests use.
+import ./cathedral { Overhead }
 import ./piece { Kind }
 import ./rules { Rule }
 import ./street { Hazard }
@@ -59,3 +60,17 @@ pub fn gentle_street(length: Size) -> List<Hazard> {
 
 // Any hazards, but few enough that a journey is quick.
 pub type ShortStreet = List<Hazard> where 1 <= it.size <= 7
+
+// Few of all the heights are below 24.0 m, so these are generated by themselves.
+pub type LowHeight = Int where 30 <= it < 240
+pub type LowObstacles = List<(Overhead, LowHeight)> where 1 <= it.size <= 3
+
+// Each has two bumps before it, and the seed chooses the height of a last bridge.
+pub fn low_street(obstacles: LowObstacles) -> List<Hazard> {
+  var hazards = List<Hazard>()
+  for (overhead, height) in obstacles {
+    hazards += [:underfoot(:pothole, none), :underfoot(:kerb, none), :overhead(overhead, height)]
+  }
+
+  hazards + [:overhead(:bridge, none)]
+}

@@ -129,18 +129,22 @@ pub fn tow(seed: Int, rules: [Rule], given: Street? = none) -> List<Trial> uses 
   claim result.size == if given is some(hazards) { hazards.size } else { street.usual_length }
   claim every index, trial in result { trial.number == index + 1 and is_true_record(trial, rules) }
 
-  // Each trial meets the street's next hazard. On the seed's own, every bump is of a usual size.
+  // Each trial meets the street's next hazard. On the seed's own, every bump is of a usual size,
+  // and nothing overhead is below 24.0 m.
   claim if given is some(hazards) {
     every index, trial in result { is_meeting(trial.event, hazards[index]) }
   } else {
     every trial in result {
-      if trial.event is :wobbled(met) { met.bump.least <= met.size <= met.bump.most }
+      match trial.event {
+        :wobbled(met) => met.bump.least <= met.size <= met.bump.most
+        :pruned(met, _) | :cleared(met) | :went_round(met, _) => met.clearance >= 2400
+      }
     }
   }
 
   claim every trial in result { accounts_for_stone(trial, rules) }
 
-  // No bridge or wire is low enough to touch the cathedral that left the yard.
+  // No bridge or wire at 23.5 m or more touches the cathedral that left the yard.
   claim every trial in result { spares_the_yard(trial.event) }
 
   // Nothing happens to the building between trials.
@@ -208,7 +212,8 @@ spec fn accounts_for_stone(trial: Trial, rules: [Rule]) -> Bool {
   built <= 1002 and if trial.is_out_of_stone { growth.lacks_stone(built, rules) }
 }
 
-// It's this hazard, with the figure that was given. If none was, a bump is of a usual size.
+// It's this hazard, with the figure that was given. If none was, a bump is of a usual size, and an
+// obstacle is at 24.0 m or more.
 spec fn is_meeting(event: Event, hazard: Hazard) -> Bool {
   match event {
     :wobbled(wobble) => hazard is :underfoot(bump, size)
@@ -221,7 +226,11 @@ spec fn is_meeting(event: Event, hazard: Hazard) -> Bool {
     :pruned(obstacle, _) | :cleared(obstacle) | :went_round(obstacle, _) => hazard
         is :overhead(overhead, height)
       and obstacle.overhead == overhead
-      and if height is some(given) { obstacle.clearance == 10 * given }
+      and if height is some(given) {
+        obstacle.clearance == 10 * given
+      } else {
+        obstacle.clearance >= 2400
+      }
   }
 }
 
@@ -234,11 +243,10 @@ spec fn is_real_lean(building: Cathedral, wobble: Wobble) -> Bool {
 spec fn spares_the_yard(event: Event) -> Bool {
   match event {
     :wobbled(_) => true
-    :pruned(obstacle, _)
-      | :cleared(obstacle)
-      | :went_round(obstacle, _) => every piece in Cathedral.new().pieces {
-        not is_in_way(piece, obstacle)
-      }
+    :pruned(obstacle, _) | :cleared(obstacle) | :went_round(obstacle, _) => if obstacle.clearance
+        >= 2350 {
+      every piece in Cathedral.new().pieces { not is_in_way(piece, obstacle) }
+    }
   }
 }
 

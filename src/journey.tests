@@ -6,7 +6,7 @@ import ./rules as rulebook
 
 fn audit_building(pieces: [Piece]) {
   expect is_standing(pieces) and pieces.size <= 1002
-  expect pieces[..2] == Cathedral.new().pieces
+  expect [pieces[0], Piece { ..pieces[1], is_lost: false }] == Cathedral.new().pieces
   for piece in pieces[1..] {
     host = pieces[piece.host]
     expect host.kind.bears_from <= piece.along <= host.kind.bears_to
@@ -86,7 +86,7 @@ fn audit_hazard(trial: Trial, hazard: Hazard) {
     :pruned(met, _) | :cleared(met) | :went_round(met, _) => {
       expect met.clearance % 10 == 0
       expect hazard == :overhead(met.overhead, met.clearance / 10)
-        or hazard == :overhead(met.overhead, none)
+        or (hazard == :overhead(met.overhead, none) and met.clearance >= 2400)
     }
   }
 }
@@ -328,4 +328,39 @@ test "a journey is the same when every figure is written down" (
   rules = books.edited(first, edits)
   trials = tow(seed, rules, hazards)
   expect tow(seed, rules, trials.map(trial => trial.hazard())) == trials
+}
+
+test "a street of low obstacles passes the audit, and comes back bushier" (
+  seed: Int,
+  obstacles: books.LowObstacles,
+) {
+  set_time_limit(120s)
+  (rules, hazards) = (rulebook.standard(), books.low_street(obstacles))
+  trials = tow(seed, rules, hazards)
+  audit_along(hazards, trials, rules)
+  for trial in trials {
+    if trial.event is :pruned(_, lost) { expect trial.added().size > lost.size }
+  }
+}
+
+test "the stump of the yard's tower follows the `cut tower` rules" {
+  hazards: Street = [:overhead(:bridge, each(110, 234))]
+  rules = rulebook.standard()
+  trials = tow(each(1..=4), rules, hazards)
+  audit_along(hazards, trials, rules)
+  expect trials[0].event is :pruned(_, lost) and lost == [1]
+  expect added(trials[0])[..3] == [:arch, :spire, :arch]
+}
+
+test "it goes round a bridge that's below the nave, and loses nothing" {
+  height = each(30, 44, 109)
+  trial = tow(5, rulebook.standard(), [:underfoot(:kerb, none), :overhead(:bridge, height)])[1]
+  bridge = Obstacle { overhead: :bridge, clearance: 10 * height }
+  expect trial.event == :went_round(bridge, :losing_the_nave) and trial.after == trial.before
+}
+
+test "a height that's left out is 24.0 m, even over a bare nave" {
+  overhead = each(Overhead.all)
+  trials = tow(1, [], [:overhead(:bridge, 200), :overhead(overhead, none)])
+  expect trials[1].before.standing().size == 1 and trials[1].hazard() == :overhead(overhead, 240)
 }

@@ -1,5 +1,6 @@
 // These tests run the real main on a simulated machine.
 import server/scenarios { CommandResult, read_file, run_command, write_file }
+import ./reading
 
 fn with_tool(scene: fn()) {
   files = [("few", "nave -> bell\n"), ("bad", "\nspire -> minaret\n")]
@@ -118,7 +119,7 @@ test "street 664 gives its own notes when it's written out, and so does its firs
 
 test "a mistake in a street is reported, and nothing is written" with scenarios {
   (text, message) = each(
-    ("kerb\nlow bridge 23.9\n", "line 2: a height is a number of metres from 24.0 to 999.9"),
+    ("kerb\ntram wires 2.9\n", "line 2: a height is a number of metres from 3.0 to 999.9"),
     ("kerb\n".repeat(21), "line 21: a street has 1 to 20 hazards"),
     ("", "a street has 1 to 20 hazards"),
   )
@@ -174,5 +175,74 @@ test "a printed street, given back, gives the same page" with scenarios {
     expect run_command("{start} {own} --print-street --out printed") == CommandResult {}
     again = run_command("{start} --street printed")
     expect again.stdout.starts_with("<svg") and again == run_command("{start} {own}")
+  })
+}
+
+fn output_along(street_text: Str, arguments: Str) -> Text {
+  write_file("my.street", street_text)
+  result = run_command("{arguments} --street my.street")
+  expect result.exit_code == 0 and result.stderr == ""
+  result.stdout
+}
+
+const opening_rules = "nave -> buttress\nbuttress -> spire\nspire -> buttress buttress\n"
+
+test "wires at a real height snag only what's pointed" with scenarios {
+  with_tool(() => {
+    expect output_along("tram wires 5.8\npothole 25\n", "5 --notes") == """
+      Trial 1. Tram wires at 5.8 m. Lost nothing. Looked the other way.
+      Trial 2. Pothole, 25 cm. Leaned 8.0° west. Added buttress, with small wheel. Now heavy to the east. Elegant, I think.
+      Arrived. 3 pieces on 5 wheels. All attached. Weight over wheels. Bishop still aboard. Only 116 cm off centre. One more buttress should do.
+
+      """
+
+    write_file("my.rules", opening_rules)
+    road = "pothole 25\nkerb 12\nroad hump 10\ntram wires 5.8\n"
+    expect output_along(road, "664 --rules my.rules --notes") == """
+      Trial 1. Pothole, 25 cm. Leaned 8.0° west. Added buttress, with small wheel. Now heavy to the east. A simple matter.
+      Trial 2. Kerb, 12 cm. Leaned 2.6° east. Added spire to buttress as counterweight. Now heavy to the west. Quite usual.
+      Trial 3. Road hump, 10 cm. Leaned 2.6° west. Spire needed 2 buttresses of its own. Now heavy to the east. This is normal.
+      Trial 4. Tram wires at 5.8 m. Lost 3 pieces. Nothing grew back. Looked the other way.
+      Arrived. 3 pieces on 5 wheels. All attached. Weight over wheels. Bishop still aboard. Only 88 cm off centre. One more buttress should do.
+
+      """
+  })
+}
+
+test "a bridge at 23.5 m spares the yard's tower, and one at 23.4 takes it off" with scenarios {
+  with_tool(() => {
+    expect output_along("low bridge 23.5\n", "5 --notes") == """
+      Trial 1. Low bridge at 23.5 m. Lost nothing. Looked the other way.
+      Arrived. 2 pieces on 4 wheels. All attached. Weight over wheels. Bishop still aboard. Only 194 cm off centre. One more buttress should do.
+
+      """
+
+    write_file("my.rules", opening_rules)
+    expect output_along("low bridge 23.4\n", "5 --rules my.rules --notes") == """
+      Trial 1. Low bridge at 23.4 m. Lost 1 piece. Nothing grew back. Looked the other way.
+      Arrived. 1 piece on 4 wheels. All attached. Weight over wheels. Bishop still aboard. Only 0 cm off centre. One more buttress should do.
+
+      """
+  })
+}
+
+test "low heights are printed with one decimal, and give the same page back" with scenarios {
+  with_tool(() => {
+    road = "tram wires 3\nlow bridge 23.9\nkerb 12\nlow bridge 18\n"
+    expect output_along(road, "5 --print-street")
+      == "tram wires 3.0\nlow bridge 23.9\nkerb 12\nlow bridge 18.0\n"
+
+    longer = road + "low bridge 4.4\nlow bridge\npothole\ntram wires\n"
+    printed = output_along(longer, "5 --print-street")
+    expect printed.contains("low bridge 4.4\n")
+    expect output_along(printed, "5") == output_along(longer, "5")
+  })
+}
+
+test "a street with a bridge just below 24.0 m saves its page, with each sketch" with scenarios {
+  with_tool(() => {
+    expect output_along("kerb\nlow bridge 23.9\n", "5 --out page.svg") == ""
+    labels = reading.labels_in(read_file("page.svg") else panic("it's saved")).map(label => label.0)
+    expect labels.filter_map(label => label.to_int()) == [1, 2] and labels.has("bridge, 23.9 m")
   })
 }

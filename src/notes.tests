@@ -124,7 +124,9 @@ fn check_ducking(facts: [Text], overhead: Overhead, before: [Piece], after: [Pie
 
   rest = driven_under(before, Obstacle { overhead, clearance })
   (lost, regrown) = (standing_count(before) - standing_count(rest), after.size - before.size)
-  if not is_standing(rest) {
+  if rest[0].is_lost {
+    expect facts[1..] == ["that would have taken the nave, so went round."] and after == before
+  } else if not is_standing(rest) {
     expect facts[1..] == ["that would have toppled it, so went round."] and after == before
   } else if lost == 0 {
     expect facts[1..] == ["lost nothing."] and after == before
@@ -143,7 +145,7 @@ fn check_verdict(facts: [Text], building: Cathedral) {
   // That's rounded twice: down to a millimetre, and then to the nearest centimetre.
   expect (F64(off_centre) - list_of(pieces).abs()).abs() <= 0.6
   expect facts == [
-    "{standing_count(pieces)} pieces on {wheels_of(pieces).size} wheels.",
+    "{pieces_text(standing_count(pieces))} on {wheels_of(pieces).size} wheels.",
     "All attached.",
     "Weight over wheels.",
     "Bishop still aboard.",
@@ -261,6 +263,17 @@ test "street 664 keeps its notes, word for word" {
 test "the notes tell the truth about a street of my own" (seed: Int, hazards: books.ShortStreet) {
   set_time_limit(120s)
   check_facts(seed, journey.tow(seed, rules.standard(), hazards), hazards)
+}
+
+test "the notes tell the truth about low bridges and wires" (
+  seed: Int,
+  obstacles: books.LowObstacles,
+  has_rules: Bool,
+) {
+  set_time_limit(120s)
+  book = rules.parse(if has_rules { rules.standard_text } else { "" })
+  hazards = books.low_street(obstacles)
+  check_facts(seed, journey.tow(seed, book, hazards), hazards)
 }
 
 test "the notes say when the stone runs out, and don't blame the rules" {

@@ -1,5 +1,6 @@
 import ./books
 import ./journey
+import ./masonry
 import ./piece { Kind }
 import ./reading { arrows_in, crosses, extent_of_words, is_inside, labels_in, marks_in }
 import ./rules
@@ -120,4 +121,19 @@ test "at any length, the page has a sketch and a note for each hazard, and nothi
   expect building.all(box => box.low.y > sketch_area(length).high.y)
   last_arrow = arrows_in(svg)[length - 1]
   expect not building.any(box => crosses(last_arrow, box))
+}
+
+test "a bridge at 20.0 m takes the yard's tower out of the large drawing" {
+  (book, (height, is_cut)) = (rules.standard(), each((200, true), (235, false)))
+  trials = journey.tow(5, book, [:overhead(:bridge, height)])
+  svg = render(5, book, trials)
+  expect writing(svg).contains("Low bridge at 20.0 m. Lost 1 piece.") == is_cut
+  expect writing(svg).contains("Bushier.") == is_cut
+
+  var sheet = Sheet(random.new(0))
+  view = figure.draw(edit sheet, trials[0].after, figure_area(1))
+  marks = marks_in(svg)
+  for shape in masonry.shapes(trials[0].before.pieces[1], 1) {
+    expect marks.any(mark => mark.shows(shape, view)) != is_cut
+  }
 }

@@ -17,8 +17,8 @@ pub const usual_length = 14
 pub const longest = 20
 const highest = 9999
 
-pub type BumpSize = Int where 1 <= it <= 100      // in centimetres
-pub type Height = Int where 240 <= it <= highest  // in tenths of a metre
+pub type BumpSize = Int where 1 <= it <= 100     // in centimetres
+pub type Height = Int where 30 <= it <= highest  // in tenths of a metre
 
 // A figure that's left out is chosen on the way.
 pub type Hazard = underfoot(Bump, size: BumpSize?) | overhead(Overhead, height: Height?)
@@ -47,8 +47,8 @@ pub fn lay_out(edit rng: Rng) -> Street {
 }
 
 // The street is out to get the engineer: unless its height is given, each obstacle is set just low
-// enough to strike a fair share of the pieces that it can. But it always clears the cathedral that
-// left the yard.
+// enough to strike a fair share of the pieces that it can. But such a height always clears the
+// cathedral that left the yard.
 pub fn obstacle_for(
   overhead: Overhead,
   height: Height?,
@@ -58,8 +58,11 @@ pub fn obstacle_for(
   claim result.overhead == overhead
 
   // It's a height that a street's file can give, so that a printed street can be given back.
-  claim result.clearance % 10 == 0 and 2400 <= result.clearance <= 99_990
-  claim every piece in Cathedral.new().pieces { not is_in_way(piece, result) }
+  claim result.clearance % 10 == 0 and 300 <= result.clearance <= 99_990
+  claim if height is none {
+    result.clearance >= 2400
+      and every piece in Cathedral.new().pieces { not is_in_way(piece, result) }
+  }
 
   lowest = Obstacle { overhead, clearance: Cathedral.new().height() + 50 }
   percent = if overhead == :bridge { rng.between(10, 17) } else { rng.between(22, 36) }

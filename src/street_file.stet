@@ -12,7 +12,7 @@ pub fn BadStreet.message(self) -> Text {
   reason: Text = match @mistake {
     :unknown_hazard => "expected one of: {nouns.join(", ")}. A space and a figure may follow"
     :bad_size => "a bump's size is a whole number of centimetres, from 1 to 100"
-    :bad_height => "a height is a number of metres from 24.0 to 999.9, with at most one decimal"
+    :bad_height => "a height is a number of metres from 3.0 to 999.9, with at most one decimal"
     :too_many | :no_hazards => "a street has 1 to {street.longest} hazards"
   }
 

@@ -34,9 +34,9 @@ test "a size is a whole number from 1 to 100" {
   expect parse("\nkerb {figure}") fails BadStreet { line_number: 2, mistake: :bad_size }
 }
 
-test "a height is from 24.0 to 999.9, with at most one decimal" {
+test "a height is from 3.0 to 999.9, with at most one decimal" {
   figure =
-    each(not_figures + ["23.9", "1000", "31.50", "31.", ".5", "3.1.5", "31.-", "9".repeat(30)])
+    each(not_figures + ["2.9", "0", "1000", "31.50", "31.", ".5", "3.1.5", "31.-", "9".repeat(30)])
   expect parse("\ntram wires {figure}") fails BadStreet { line_number: 2, mistake: :bad_height }
 }
 
@@ -59,7 +59,7 @@ fn complaint(text: Str) -> Text {
 test complaint {
   ""             => "a street has 1 to 20 hazards"
   "kerb 0"       => "line 1: a bump's size is a whole number of centimetres, from 1 to 100"
-  "low bridge 1" => "line 1: a height is a number of metres from 24.0 to 999.9, with at most one decimal"
+  "low bridge 1" => "line 1: a height is a number of metres from 3.0 to 999.9, with at most one decimal"
   "ford"         => "line 1: expected one of: pothole, cobbles, kerb, open manhole, level crossing, road hump, low bridge, tram wires. A space and a figure may follow"
 }
 
@@ -72,7 +72,7 @@ test "a street reads back as it's written" (hazards: Street) {
 }
 
 test "every height reads back as it's written" {
-  for height in 240..=9999 {
+  for height in 30..=9999 {
     hazards: Street = [:overhead(:bridge, height)]
     expect parse(write(hazards)) == hazards
   }
