@@ -54,9 +54,25 @@ fn leaning(trial: Trial, wobble: Wobble) -> List<Shape> {
     .map(shape => shape.moved(point => point.minus(pivot).turned(degrees).plus(pivot)))
 }
 
+// Below 24.0 m, an obstacle is down among the nave and the thickest of the stonework.
+fn is_low(obstacle: Obstacle) -> Bool { obstacle.clearance < 2400 }
+
+// The building would hide a low obstacle, so that stands well out to each side and crosses in
+// front. A bridge's deck is only outlined, so as not to hide the building in turn.
+fn crossed_by(shapes: [Shape], obstacle: Obstacle) -> List<Shape> {
+  extent = ink.extent(shapes)
+  span = extent.grown(max(700.0, extent.size().x * 0.14))
+  parts = scenery.overhead(obstacle.overhead, span.low.x, span.high.x, F64(obstacle.clearance))
+  shapes + parts.map(part => {
+    if part.fill == :paper { solid(:bare, part.points).inked(:ink, 1.8) } else { part }
+  })
+}
+
 // An obstacle that's far above the building would shrink it to a speck, so it's drawn lower.
 fn ducking(trial: Trial, obstacle: Obstacle) -> List<Shape> {
   shapes = building(trial)
+  if is_low(obstacle) { return crossed_by(shapes, obstacle) }
+
   extent = ink.extent(shapes)
   margin = extent.size().x * 0.07
   (west, east, top) = (extent.low.x - margin, extent.high.x + margin, extent.high.y)
@@ -69,12 +85,17 @@ fn ducking(trial: Trial, obstacle: Obstacle) -> List<Shape> {
     + shapes
 }
 
+fn caption_for(obstacle: Obstacle) -> Text {
+  "{obstacle.overhead.name}, {notes.metres(obstacle.clearance)}"
+}
+
 fn scene(trial: Trial) -> (List<Shape>, Text) {
   match trial.event {
     :wobbled(wobble) =>
       (leaning(trial, wobble), "{wobble.bump.noun}, {notes.tenths(wobble.lean.tenths)}°")
-    :pruned(obstacle, _) | :cleared(obstacle) =>
-      (ducking(trial, obstacle), "{obstacle.overhead.name}, {notes.metres(obstacle.clearance)}")
+    :pruned(obstacle, _) | :cleared(obstacle) => (ducking(trial, obstacle), caption_for(obstacle))
+    :went_round(obstacle, _) if is_low(obstacle) =>
+      (ducking(trial, obstacle), "{caption_for(obstacle)}, went round")
     :went_round(_, _) => (building(trial), "went round")
   }
 }

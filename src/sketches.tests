@@ -190,3 +190,36 @@ test "the building stays legible under an obstacle of any height, whose caption 
 
   check_sketch_fits(trial, 20)
 }
+
+test "a low obstacle is drawn at its true height, and neither it nor the building hides the other" {
+  (overhead, tenths) = (each(Overhead.all), each(30, 58, 109, 110, 200, 239))
+  hazards = List.filled(each(0, 6), Hazard.underfoot(:kerb, none)) + [:overhead(overhead, tenths)]
+  trial = journey.tow(2, each(rules.standard(), []), hazards)[hazards.size - 1]
+  (shapes, caption) = scene(trial)
+  detour = if overhead == :bridge and tenths < 110 { ", went round" } else { "" }
+  expect caption == "{overhead.name}, {tenths / 10}.{tenths % 10} m{detour}"
+
+  stonework = building(trial)
+  (extent, obstacle) = (ink.extent(stonework), shapes[stonework.size..])
+  expect shapes[..stonework.size] == stonework
+  expect obstacle.all(part => part.fill == :bare or not ink.extent([part]).overlaps(extent))
+  expect obstacle.all(part => part.stroke == :ink and not is_reddish(fill_code(part)))
+
+  spans = obstacle
+    .map(part => ink.extent([part]))
+    .filter(span => span.low.x < extent.low.x and span.high.x > extent.high.x)
+  expect spans.map(span => span.low.y).min_by(y => y) == 10.0 * F64(tenths)
+
+  area = bounds(0.0, 0.0, 213.0, 155.0)
+  expect view_within(shapes, area).scale >= 0.75 * view_within(stonework, area).scale
+  for count in [1, 14, 20] { check_sketch_fits(trial, count) }
+}
+
+// Low wires take the spires off both sides, so they seldom topple it. These are lowered afterward.
+test "low wires that would have toppled it are sketched too, with their height" {
+  trial = journey.tow(2, rules.parse(books.top_heavy))[11]
+  wires = Obstacle { overhead: :wires, clearance: 580 }
+  (shapes, caption) = scene(Trial { ..trial, event: :went_round(wires, :toppling) })
+  expect caption == "wires, 5.8 m, went round"
+  expect shapes[shapes.size - 1].points.all(point => point.y == 580.0)
+}
