@@ -32,6 +32,13 @@ ending = re.search(r"Trial 20\.(.*) Arrived\. ([\d,]+) pieces", " ".join(labels)
 assert "Out of stone." in ending[1] and int(ending[2].replace(",", "")) <= 1002
 END
 
+# A thicket that's cut to the nave again and again runs out of stone.
+{ yes 'cobbles 100' | head -8; yes 'low bridge 11' | head -10; echo 'tram wires 3'; echo 'low bridge 3'; } > low.street
+"$PROGRAM" 1 --street low.street --out low.svg
+grep -q 'bridge, 3.0 m, went round' low.svg
+"$PROGRAM" 1 --street low.street --notes > notes
+grep -q 'Nothing grew back\. Out of stone\.' notes
+
 # A link to the street's file is no way round its protection.
 cp rough.street kept.street
 ln -s rough.street link.street
