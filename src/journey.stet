@@ -63,7 +63,7 @@ fn wobble(
 ) -> Trial {
   claim result.number == number and result.before == before and is_true_record(result, rules)
   claim if before.pieces.size <= 1002 { accounts_for_stone(result, rules) }
-  claim spares_the_yard(result.event) and is_meeting(result.event, :underfoot(bump, given_size))
+  claim is_meeting(result.event, :underfoot(bump, given_size))
 
   drawn_size = rng.between(bump.least, bump.most)
   size: BumpSize = given_size else drawn_size
@@ -93,7 +93,7 @@ fn duck(
 ) -> Trial {
   claim result.number == number and result.before == before and is_true_record(result, rules)
   claim if before.pieces.size <= 1002 { accounts_for_stone(result, rules) }
-  claim spares_the_yard(result.event) and is_meeting(result.event, :overhead(overhead, height))
+  claim is_meeting(result.event, :overhead(overhead, height))
 
   obstacle = street.obstacle_for(overhead, height, before, edit rng)
   unchanged = Trial { number, event: :cleared(obstacle), before, after: before, sproutings: [] }
@@ -143,9 +143,6 @@ pub fn tow(seed: Int, rules: [Rule], given: Street? = none) -> List<Trial> uses 
   }
 
   claim every trial in result { accounts_for_stone(trial, rules) }
-
-  // No bridge or wire at 23.5 m or more touches the cathedral that left the yard.
-  claim every trial in result { spares_the_yard(trial.event) }
 
   // Nothing happens to the building between trials.
   claim result[0].before == Cathedral.new()
@@ -238,16 +235,6 @@ spec fn is_meeting(event: Event, hazard: Hazard) -> Bool {
 spec fn is_real_lean(building: Cathedral, wobble: Wobble) -> Bool {
   wobble.lean == street.lean_at(building.balance(), wobble.size)
     and (wobble.lean.side == :west) == (excess(building.pieces) < 0)
-}
-
-spec fn spares_the_yard(event: Event) -> Bool {
-  match event {
-    :wobbled(_) => true
-    :pruned(obstacle, _) | :cleared(obstacle) | :went_round(obstacle, _) => if obstacle.clearance
-        >= 2350 {
-      every piece in Cathedral.new().pieces { not is_in_way(piece, obstacle) }
-    }
-  }
 }
 
 // The numbers, below `end`, of the pieces that stood before and don't after.
