@@ -68,7 +68,8 @@
   lone host, large or small, steep or flat. Its pieces then swing apart, and may lengthen, until each
   can be made out. Whether a rule fans out depends on that rule alone, and no standard rule does.
 - The road, the trailers and the nave's body aren't free space. So a rule may go unused on a host
-  that's low down or sunk in the nave's roof, and now and then on one that leans far over.
+  that's low down or sunk in the nave's roof, and now and then on one that leans far over. The stump
+  of the yard's tower is sunk in the nave, so a `cut tower` rule with two buttresses may not fit there.
 - A buttress that's too high, or too near another wheel, keeps its wheel in the air. That wheel bears
   no weight.
 - A lone piece is "counterweight" only if it's on the raised side of the wheels' average position.
@@ -81,7 +82,8 @@
 - A bridge or wire that's far above the building is sketched lower, with a break in its supports.
   The caption gives its true height.
 - A bridge or wire below 24.0 m is sketched at its true height, with that height in its caption, even
-  if the convoy went round. Both it and the building can be made out.
+  if the convoy went round. It crosses in front of the building, in outline, so both can be made out.
+  Going round a higher one shows just the building.
 - Dark and pale gargoyles alternate along a chain, in three hues each. The sketches show no coats.
   A very large building is drawn with a finer pen.
 - A callout is left out only if there's no such piece, if every one is hidden behind other

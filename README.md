@@ -35,7 +35,7 @@ To lay out your own street, write a file or start from a seed's fourteen hazards
 
 A street has 1 to 20 hazards, one to a line, and `#` starts a comment. Each may be followed by a
 figure, and the seed chooses any that's left out. `low bridge` and `tram wires` take a height from
-24.0 to 999.9 metres, with at most one decimal. A bump takes a whole number of centimetres from 1 to
+3.0 to 999.9 metres, with at most one decimal. A bump takes a whole number of centimetres from 1 to
 100:
 
 | Bump           | Usual range, in cm |
@@ -50,6 +50,11 @@ figure, and the seed chooses any that's left out. `low bridge` and `tram wires` 
 Above its range, the engineer aims for more pieces in proportion: twice as many for a 60 cm pothole
 as for a 30 cm one. The first three bumps each try the next of the first three rules. A journey has
 stone for 1,000 new pieces, counting any that are lost, and the notes say when it's "Out of stone."
+
+A height that's left out is never below 24.0. However low they are, wires snag only pointed pieces,
+and a bridge cuts what reaches above it. The tower that left the yard is 23.5 m tall, so a bridge at
+23.4 takes it off, and its stump follows the `cut tower` rules. But the nave is never lost, so the
+convoy goes round a bridge below 11.0 m, the nave's centre line, and the note says why.
 
 Editing a street from some line on leaves the trials before it as they were. A printed street, given
 back with the same seed and rules, gives the same page. `--print-street` can't go with `--notes` or
@@ -75,8 +80,10 @@ For any seed, rules and street, at every stage of the journey, provided that the
   further off centre, never gives a smaller lean if all else is equal.
 - A pruning removes exactly the pieces whose centre lines are in the way, and those that they
   carried. What grows back comes from those stumps, or from that same regrowth.
-- The journey's record has it going round an obstacle only if the pruning would have toppled it, and
-  clearing one only if nothing was in the way. No obstacle touches the cathedral that left the yard.
+- The journey's record has it going round an obstacle only if the nave was in the way or the pruning
+  would have toppled it, and has the right one of those reasons. It clears one only if nothing was in
+  the way. The nave's centre line is never driven through a bridge.
+- A height that's left out is at least 24.0 m, which clears the cathedral that left the yard.
 - A street that's given gets one trial for each hazard, in order, and a figure that's given is used
   exactly. A bump with no size is within its usual range. Reading the file is only tested.
 - No more than 1,000 new pieces are ever built. The record says that a trial is out of stone only if
@@ -117,6 +124,8 @@ on trust what each piece weighs, where that weight acts, and which wheels reach 
 - In a sketch, only new pieces are red, and new and lost ones contrast with any obstacle behind them.
 - On short and long streets, each sketch stays in its own cell, no line of the notes touches
   another, and no drawing runs off the paper. A building stays legible under a very high bridge.
+- An obstacle below 24.0 m is sketched and captioned at its true height, and neither it nor the
+  building hides the other.
 - In the large drawing, each gargoyle's colour contrasts with that of the one it sits on.
 - As drawn, each joint is inside both of its pieces, and rolling wheels touch the road.
 - The same seed, rules and street give the same page, byte for byte, on one machine.
