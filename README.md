@@ -65,29 +65,36 @@ output.
 
 ## What's proved
 
+The program first works out a record of the journey, and then writes and draws the page from it. The
+journey's proofs cover that record, but not the words, the drawings or the reading of your files.
+They take on trust what each piece weighs, where that weight acts, and which wheels reach the road.
+
 For any seed, rules and street, at every stage of the journey, provided that the program doesn't crash:
 
 - While the building stands level, there's a wheel on the road to each side of its centre of gravity.
-  That's checked on every change, and a change that would topple it isn't made. The proof is that
-  the check can't be skipped, and that it refuses exactly the changes that would topple it.
+  That's checked on every change. The proof is that the check can't be skipped, and that it refuses
+  exactly the changes that would topple the building.
 - Every standing piece starts on the centre line of an older standing piece, and so back to the nave,
   which is never lost.
 - Every new piece comes from one of the rules, on a piece or a stump of the kind that the rule names.
   Nothing else is added, and what's already built never moves.
-- After a bump, the building leans toward its weight, and each use of a rule shifts the balance the
-  other way. That's checked for each proposal, and the proof is that none can be built without
-  doing so. The angle follows the formula in src/street.stet, by which a bigger bump, or weight
-  further off centre, never gives a smaller lean if all else is equal.
-- A pruning removes exactly the pieces whose centre lines are in the way, and those that they
-  carried. What grows back comes from those stumps, or from that same regrowth.
-- The journey's record has it going round an obstacle only if the nave was in the way or the pruning
-  would have toppled it, and has the right one of those reasons. It clears one only if nothing was in
-  the way. The nave's centre line is never driven through a bridge.
-- A height that's left out is at least 24.0 m, which clears the cathedral that left the yard.
+- After a bump, the building leans toward its weight. If all else is equal, a bigger bump, or weight
+  further off centre, never gives a smaller lean. The formula is in src/street.stet.
+- Each use of a rule after a bump shifts the balance against the lean. That's checked before it's
+  built, and the proof is that the check can't be skipped.
+- A pruning removes exactly the pieces that are in the way, and those that they carried. A piece is
+  in the way if its centre line reaches above a bridge, or above wires if it's pointed. So the nave,
+  whose centre line is at 11.0 m, passes a bridge of that height though its roof is over 5 m higher.
+- What grows back comes from that pruning's stumps, or from that same regrowth.
+- The convoy goes round an obstacle exactly when the nave is in the way or the pruning would topple
+  the building, and the right reason is recorded. It passes under with no loss only if nothing is in
+  the way.
 - A street that's given gets one trial for each hazard, in order, and a figure that's given is used
-  exactly. A bump with no size is within its usual range. Reading the file is only tested.
-- No more than 1,000 new pieces are ever built. The record says that a trial is out of stone only if
-  some rule needs more than is left. That it says so whenever it should is only tested.
+  exactly. A size that's left out is within the bump's usual range. A height that's left out is at
+  least 24.0 m, which clears the cathedral that left the yard.
+- No more than 1,000 new pieces are ever built. A trial is recorded as out of stone only if some
+  rule needs more than is left. It's only tested that this rule applied to the building, and that a
+  trial is always recorded so when the stone stops it.
 
 Whatever the options, nothing is saved to `--out` if it's the file that `--rules` or `--street`
 names, as checked just before saving.
@@ -95,13 +102,11 @@ names, as checked just before saving.
 The compiler also checks that the journey and the page can't use a clock, a file or any randomness
 but the seed's.
 
-The journey's proofs stop at its record, so they say nothing of the words or the drawings. They take
-on trust what each piece weighs, where that weight acts, and which wheels reach the road.
-
 ## What's only tested
 
-- Those three figures, against sums done by hand, and the offset, height and wheelbase that go into
-  a lean's angle, against a separate calculation from the pieces.
+- What each piece weighs, where that weight acts, and which wheels reach the road, against sums done
+  by hand. Also the offset, height and wheelbase that go into a lean's angle, against a separate
+  calculation from the pieces.
 - The files of rules and streets are read as they're written, and the journey is that of your seed,
   rules and street.
 - A street's later hazards don't change its earlier trials, and a printed street gives the same
