@@ -44,3 +44,48 @@ README.md or NOTES.md allows each of these, but a user could be let down by it.
 6. **A late, low bridge can leave almost nothing.** With seed 1, ten lines of `cobbles 100` and then
    `low bridge 11`, the note is "Lost 999 pieces. Nothing grew back. Out of stone." It arrives with 3
    pieces, since lost ones still count against the stone.
+
+## 2027-01-07, at 5d81565: one small bug
+
+This looked where the review above didn't: long streets, very tall or crowded buildings, running
+time, and more kinds of file.
+
+### Bug
+1. **A low obstacle can't be made out beside a very tall building.**
+   - Input: seed 4, the two rules `nave -> chapel` and `chapel -> chapel`, and a street of 18 lines
+     of `pothole`, then `low bridge 4.5`, then `tram wires 5.8`.
+   - Right answer: sketches 19 and 20 show a bridge and wires that can be seen. The ticket says "both
+     it and the building can be made out", and NOTES.md says so of any obstacle below 24.0 m.
+   - What it did: each sketch is a thin mast with a speck at its foot. The wires' poles are 1.8 units
+     high and 8 apart, on a page that's 2,400 wide. At full size neither obstacle can be seen, and
+     only the captions tell the two sketches apart. Seeds 2 and 16 are as bad, and on seeds 1 to 20
+     the poles are never 6 units high. With the standard rules, on the same street and seeds, they're
+     about 18 high and 201 apart.
+
+### What was tried
+- About 500 books and streets, bred to be slow, and about 400 runs of books that sprout mostly one
+  kind of piece. None of the bred ones crashed. The slowest runs are in item 1 below.
+- 400 pages of tall chains of one or two kinds, with heights from 3.0 to 999.9 m and leans up to
+  248°. Each is well-formed XML, and no writing or stonework runs off the paper. Eight pages of huge
+  or tall buildings were looked at by eye, one of them with the longest seed in its heading.
+- 600 streets of twenty hazards, a quarter of them low, with the standard rules. Every pruning came
+  back bushier or said "Out of stone.", and no bump was answered with "Found nothing".
+- The spec's opening story on 2,000 seeds. Only the third trial ever differed, on 3, as NOTES.md allows.
+- `--out` as a folder, a pipe, a dangling link, a private file, `-` and /dev/stdout, a full or closed
+  output, and files in Latin-1 or UTF-16 or with escape codes. Each worked or was refused with the
+  right exit code, and nothing was lost.
+
+### For the owner to decide
+1. **A book of buttresses can take a minute, with no sign of progress.** Take seed 16, twenty lines
+   of `cobbles 100`, and the rules `nave -> buttress`, `buttress -> buttress buttress buttress`,
+   `buttress -> bell buttress buttress` and `buttress -> buttress buttress gargoyle`. It takes 48 s
+   to build 440 pieces, where the standard rules take 1.2 s. A like book of eleven rules took 65 s,
+   and one of six took about 30 s on twenty plain potholes. Nothing took two minutes.
+2. **The page leaves out the counts for rules that I add.** There are 22 standard rules, and README.md
+   says to add mine at the end and that "The foot of the page shows how often each rule was used."
+   Add three, and the second and third become "and 2 more", while `cut buttress ... ×0` keeps its
+   place. NOTES.md gives the limit of 24, but README.md doesn't, and `--notes` has no counts.
+3. **`buttress -> buttress` hardly grows.** With that rule and `nave -> buttress`, seeds 1 to 100 all
+   arrive with 4 to 10 pieces. On seed 2, every bump after the second says "Found nothing in the
+   rules that helped". Yet `buttress -> buttress buttress buttress` in its place gives 213 pieces.
+   NOTES.md allows a rule to go unused on a host that's low down, but the title invites this one.
