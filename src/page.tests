@@ -56,6 +56,14 @@ test "the page lists each rule, with how many times it gave its pieces" {
   expect given.sorted_by(kind => Int(kind)) == built.sorted_by(kind => Int(kind))
 }
 
+test "three rules added to the standard ones each get their count" {
+  book = rules.parse(rules.standard_text + "gargoyle -> gargoyle rose\nbell -> rose\nrose -> bell")
+  labels = labels_in(render(9, book, journey.tow(9, book))).map(label => label.0)
+  expect book.size == 25 and not labels.has("and 2 more")
+  expect labels.filter(label => label.contains(" ×")).map(label => "{label.cut_text(" ×").0}")
+    == book.map(rule => rule.text())
+}
+
 const thicket_with_a_cut_rule = """
   nave -> buttress
   buttress -> spire
