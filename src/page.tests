@@ -1,7 +1,7 @@
 import ./books
 import ./journey
 import ./masonry
-import ./piece { Kind }
+import ./piece { Kind, Point, Shoot }
 import ./reading { arrows_in, crosses, extent_of_words, is_inside, labels_in, marks_in }
 import ./rules
 
@@ -62,6 +62,44 @@ test "three rules added to the standard ones each get their count" {
   expect book.size == 25 and not labels.has("and 2 more")
   expect labels.filter(label => label.contains(" ×")).map(label => "{label.cut_text(" ×").0}")
     == book.map(rule => rule.text())
+}
+
+// No two are alike, and they're as long as a rule of three pieces gets.
+fn wordy_book(size: Size) -> List<Rule> {
+  kinds = [Kind.buttress, :gargoyle, :pinnacle]
+  List.filled_by(size, index => {
+    shoots = [1, 3, 9].map(place => kinds[index / place % 3])
+    Rule { is_for_stump: true, from: kinds[index / 27], shoots }
+  })
+}
+
+// A long limb to the east puts the nave at the far west, so the bishop's arrow lies at its lowest.
+test "a book of any length is listed up to 48 lines, legibly, on the paper and clear of all else" {
+  set_time_limit(120s)
+  (book, reach) = (wordy_book(each(1..=50)), each(0, 40_000))
+  limb = Shoot { kind: :arch, along: 100, reach: Point { x: reach, y: 900 }, scale: 20 }
+  trial = journey.tow(1, [], [:underfoot(:kerb, none)])[0]
+  svg = render(1, book, [
+    Trial { ..trial, after: trial.after.with_shoots(1, [limb]) else panic("it fell") },
+  ])
+
+  counted = book.map(rule => "{rule.text()} ×0")
+  wanted = if book.size <= 48 { counted } else { counted[..47] + ["and {book.size - 47} more"] }
+  labels = labels_in(svg).map(label => label.0)
+  first = 1 + (labels.find("Rules, and times used") else panic("the rules are missing"))
+  expect labels[first..first + wanted.size + 1] == wanted + ["Detail: bishop"]
+
+  (paper, marks) = (reading.paper_in(svg), marks_in(svg))
+  boxes = labels.map(label => extent_of_words(svg, label) else panic("it's written"))
+  for index in first..first + wanted.size {
+    (box, above) = (boxes[index], boxes[index - 1])
+    expect paper.has(box.low) and paper.has(box.high) and box.size().y > 10.0
+    expect box.low.y > above.high.y or box.low.x > above.high.x
+    expect boxes.count(other => other.overlaps(box)) == 1
+    expect not marks.any(
+      mark => Bounds.around(mark.corners).overlaps(box) and crosses(mark.corners, box)
+    )
+  }
 }
 
 const thicket_with_a_cut_rule = """

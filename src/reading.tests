@@ -46,10 +46,18 @@ pub fn labels_in(svg: Str) -> List<(Text, Vec)> {
 
 // The box around the strokes of these words, if they're on the page.
 pub fn extent_of_words(svg: Str, words: Str) -> Bounds? {
-  label = "aria-label=\"{words.replace("'", "&#39;")}\""
+  label = "aria-label=\"{words.replace("'", "&#39;").replace(">", "&gt;")}\""
   tag = try svg.lines().first_where(line => line.contains(label))
   path = attribute(tag, "d").replace("S", "L").replace("M", "L")
   Bounds.around(corners_of(path))
+}
+
+// The paper, which has to fill the picture.
+pub fn paper_in(svg: Str) -> Bounds {
+  ["0", "0", width, height] = attribute(svg, "viewBox").words().map(word => "{word}")
+    else panic("it's not a view")
+  expect svg.contains("<rect width=\"{width}\" height=\"{height}\" fill=\"{Colour.paper.code}\"")
+  Bounds.around(corners_of("M0 0L{width} {height}"))
 }
 
 // The squares, two pixels wide, that one tag's strokes pass through.
