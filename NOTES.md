@@ -89,5 +89,5 @@
 - A callout is left out only if there's no such piece, if every one is hidden behind other
   stonework, or if there's no gap for its words.
 - A drop of tea may miss the paper.
-- The page lists at most 24 rules, and shortens long ones. All of them still apply.
+- The foot of the page shortens a rule of more than 44 letters, and keeps its count.
 - The seed is 1 if none is given. A line of the rules may end with LF, CR LF or CR.

@@ -21,7 +21,8 @@ To change what sprouts from what:
 says what grows from the stump where a spire was pruned. The pieces are nave, tower, spire, buttress,
 arch, chapel, pinnacle, gargoyle, rose and bell. It starts as a nave with a tower, heavy at the
 tower's end, and a rule is used only where it has room and helps, so keep a rule for the nave. The
-foot of the page shows how often each rule was used.
+foot of the page lists up to 48 rules, in order, with how often each was used, and the paper grows
+to hold them. A longer book lists its first 47 and then "and N more", though all of them apply.
 
 Any rule with one, two or three pieces after the arrow can grow where there's free space, and its
 pieces fan out if they'd crowd each other. A rule of four or more is accepted, but may never fit. A
@@ -122,6 +123,7 @@ but the seed's.
 - Casters keep clear of the trailers and of each other.
 - Each fact in the notes matches the street and the buildings before and after its trial, and is on
   the page. So does the count beside each rule.
+- The list of rules is complete up to its limit, in order, on the paper, and overlaps nothing.
 - The large drawing, read back from its SVG, has every standing piece and no lost one. Its centre of
   gravity, span of wheels, weight and callouts are the building's. Each sketch shows its own trial.
 - Each callout's arrow ends on a part of what it names that's in view, and no arrow crosses its

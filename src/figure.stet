@@ -88,6 +88,11 @@ pub fn track(from: Vec, to: Vec) -> List<Bounds> {
     + [Bounds.around([to]).grown(arrowhead)]
 }
 
+// Whether an arrow's shaft enters the box. This is slower than `track`, but has no slack.
+pub fn crosses(from: Vec, to: Vec, box: Bounds) -> Bool {
+  curve(from, bend(from, to), to, 500).any(point => box.has(point))
+}
+
 pub fn arrow(edit sheet: Sheet, from: Vec, to: Vec) {
   control = bend(from, to)
   back = control.minus(to).times(arrowhead / control.minus(to).length())

@@ -9,6 +9,6 @@ test "each rule is listed with the number of times that it was used" {
 }
 
 test "a book that's too long for the page says what's left out" {
-  listed = entries(rules.parse("rose ->{" bell".repeat(50)}\n".repeat(30)), [])
-  expect listed.size == 24 and listed[23] == "and 7 more" and listed[0].ends_with("... ×0")
+  listed = entries(rules.parse("rose ->{" bell".repeat(50)}\n".repeat(54)), [])
+  expect listed.size == 48 and listed[47] == "and 7 more" and listed[0].ends_with("... ×0")
 }

@@ -91,10 +91,10 @@ pub fn box(left: F64, bottom: F64, right: F64, top: F64) -> List<Vec> {
   [vec(left, bottom), vec(right, bottom), vec(right, top), vec(left, top)]
 }
 
-// Nine points on a curve that's pulled toward `control`.
-pub fn curve(start: Vec, control: Vec, end: Vec) -> List<Vec> {
-  List.filled_by(9, i => {
-    part = F64(i) / 8.0
+// Points on a curve that's pulled toward `control`.
+pub fn curve(start: Vec, control: Vec, end: Vec, count: Size = 9) -> List<Vec> {
+  List.filled_by(count, i => {
+    part = F64(i) / F64(count - 1)
     start.toward(control, part).toward(control.toward(end, part), part)
   })
 }

@@ -49,18 +49,19 @@ fn spill_tea(edit sheet: Sheet) {
 
 pub fn render(seed: Int, book: [Rule], trials: [Trial]) -> Text uses nothing {
   var sheet = Sheet(random.stream(seed, 1))
-  paper.lay(edit sheet)
+  height = paper.usual_height + footer.extra_height(book)
+  paper.lay(edit sheet, height)
   spill_tea(edit sheet)
   draw_heading(edit sheet, seed)
   (building, area) = (trials[trials.size - 1].after, figure_area(trials.size))
   arrows =
     sketches.draw(edit sheet, trials, sketch_area(trials.size), figure.footprint(building, area))
   view = figure.draw(edit sheet, building, area, arrows)
-  footer.draw_rules(edit sheet, book, trials, vec(135.0, 1866.0))
-  footer.draw_bishop(edit sheet, view, vec(1370.0, 1935.0))
+  listed = footer.draw_rules(edit sheet, book, trials, vec(135.0, 1866.0))
+  footer.draw_bishop(edit sheet, view, vec(1370.0, 1935.0), listed)
   commentary.draw(edit sheet, notes.write(seed, trials), bounds(1790.0, 55.0, 565.0, 1935.0))
   svg: Html = """
-    <svg xmlns="http://www.w3.org/2000/svg" viewBox="0 0 {paper.width} {paper.height}" stroke-linecap="round" stroke-linejoin="round">
+    <svg xmlns="http://www.w3.org/2000/svg" viewBox="0 0 {paper.width} {height}" stroke-linecap="round" stroke-linejoin="round">
     <title>One More Buttress Should Do</title>
     {sheet.html()}</svg>
 

@@ -35,7 +35,7 @@ test "the page carries the sketches and the finished building, and nothing runs 
   expect marks[start..start + wanted.size] == wanted
   expect writing(svg).contains(writing(drawings))
 
-  whole = bounds(0.0, 0.0, F64(paper.width), F64(paper.height))
+  whole = bounds(0.0, 0.0, F64(paper.width), F64(paper.usual_height))
   expect marks.all(mark => mark.corners.all(corner => whole.has(corner)))
   expect labels_in(svg).all(label => whole.has(label.1))
 }
@@ -158,7 +158,7 @@ test "at any length, the page has a sketch and a note for each hazard, and nothi
   expect writing(svg).ends_with(notes.write(3, trials).map(note => note.text()).join(" "))
   expect labels.filter_map(label => label.0.to_int()) == List.filled_by(length, index => index + 1)
 
-  whole = bounds(0.0, 0.0, F64(paper.width), F64(paper.height))
+  whole = bounds(0.0, 0.0, F64(paper.width), F64(paper.usual_height))
   expect marks_in(svg).all(mark => mark.corners.all(corner => whole.has(corner)))
   expect labels.all(label => whole.has(label.1))
 

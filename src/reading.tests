@@ -54,8 +54,8 @@ pub fn extent_of_words(svg: Str, words: Str) -> Bounds? {
 
 // The paper, which has to fill the picture.
 pub fn paper_in(svg: Str) -> Bounds {
-  ["0", "0", width, height] = attribute(svg, "viewBox").words().map(word => "{word}")
-    else panic("it's not a view")
+  ["0", "0", width, height] =
+    attribute(svg, "viewBox").words().map(word => "{word}") else panic("it's not a view")
   expect svg.contains("<rect width=\"{width}\" height=\"{height}\" fill=\"{Colour.paper.code}\"")
   Bounds.around(corners_of("M0 0L{width} {height}"))
 }
