@@ -226,6 +226,39 @@ test "a bridge at 23.5 m spares the yard's tower, and one at 23.4 takes it off" 
   })
 }
 
+test "the convoy goes round a bridge below the nave's gable, and under one at 16.4 m"
+    with scenarios {
+  with_tool(() => {
+    expect output_along("low bridge 11\n", "5 --notes") == """
+      Trial 1. Low bridge at 11.0 m. That would have taken the nave, so went round. Looked the other way.
+      Arrived. 2 pieces on 4 wheels. All attached. Weight over wheels. Bishop still aboard. Only 194 cm off centre. One more buttress should do.
+
+      """
+
+    expect output_along("pothole 22\nkerb 12\nroad hump 14\nlow bridge 16.3\n", "5 --notes") == """
+      Trial 1. Pothole, 22 cm. Leaned 7.6° west. Added buttress, with small wheel. Now heavy to the east. Routine.
+      Trial 2. Kerb, 12 cm. Leaned 2.2° east. Added spire to buttress as counterweight. Now heavy to the west. Elegant, I think.
+      Trial 3. Road hump, 14 cm. Leaned 4.1° west. Spire needed 2 buttresses of its own. Now heavy to the east. Within tolerance.
+      Trial 4. Low bridge at 16.3 m. That would have taken the nave, so went round. Held my breath.
+      Arrived. 6 pieces on 7 wheels. All attached. Weight over wheels. Bishop still aboard. Only 322 cm off centre. One more buttress should do.
+
+      """
+
+    write_file("my.rules", opening_rules)
+    expect output_along("low bridge 16.4\n", "5 --rules my.rules --notes") == """
+      Trial 1. Low bridge at 16.4 m. Lost 1 piece. Nothing grew back. Looked the other way.
+      Arrived. 1 piece on 4 wheels. All attached. Weight over wheels. Bishop still aboard. Only 0 cm off centre. One more buttress should do.
+
+      """
+
+    expect output_along("tram wires 12\n", "5 --notes") == """
+      Trial 1. Tram wires at 12.0 m. Lost nothing. Looked the other way.
+      Arrived. 2 pieces on 4 wheels. All attached. Weight over wheels. Bishop still aboard. Only 194 cm off centre. One more buttress should do.
+
+      """
+  })
+}
+
 test "low heights are printed with one decimal, and give the same page back" with scenarios {
   with_tool(() => {
     road = "tram wires 3\nlow bridge 23.9\nkerb 12\nlow bridge 18\n"
