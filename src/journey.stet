@@ -142,6 +142,13 @@ pub fn tow(seed: Int, rules: [Rule], given: Street? = none) -> List<Trial> uses 
     }
   }
 
+  // The convoy never passes under a bridge that's lower than the tip of the nave's gable.
+  claim every trial in result {
+    if trial.event is :pruned(met, _) | :cleared(met) and met.overhead == :bridge {
+      met.clearance >= 1640
+    }
+  }
+
   claim every trial in result { accounts_for_stone(trial, rules) }
 
   // Nothing happens to the building between trials.

@@ -1,5 +1,7 @@
 // These tests audit the record of a journey, against the physics in physics.tests.
 import ./books
+import ./ink
+import ./masonry
 import ./physics { driven_under, is_standing, leans_by, list_of }
 import ./piece { Kind, Point, Shoot }
 import ./rules as rulebook
@@ -357,6 +359,14 @@ test "it goes round a bridge that's below the nave, and loses nothing" {
   trial = tow(5, rulebook.standard(), [:underfoot(:kerb, none), :overhead(:bridge, height)])[1]
   bridge = Obstacle { overhead: :bridge, clearance: 10 * height }
   expect trial.event == :went_round(bridge, :losing_the_nave) and trial.after == trial.before
+}
+
+test "it goes round exactly those bridges that the nave, as it's drawn, wouldn't fit under" {
+  (overhead, height) = (each(Overhead.all), each(30..=240))
+  trial = tow(1, [], [:overhead(overhead, height)])[0]
+  drawn = ink.extent(masonry.shapes(trial.before.pieces[0], 0))
+  expect (trial.event is :went_round(_, :losing_the_nave))
+    == (overhead == :bridge and drawn.high.y > 10.0 * F64(height))
 }
 
 test "a height that's left out is 24.0 m, even over a bare nave" {
