@@ -1,14 +1,12 @@
 # Notes
 
 ## Open questions about the spec
-- What should a bridge below 11.0 m do? It's to cut what reaches above it, but the nave's centre line
-  is at 11.0 m, and the nave is never lost (rule 2). Nor can the nave pass through uncut (rule 5). So
-  the convoy goes round, nothing is cut, and the note says why. That takes in most real bridges. The
-  other way would be to let the nave alone through and cut all the rest, as an exception to rule 5.
+None.
 
 ## Rules that must always hold
 1. The building has its weight over its wheels.
-2. Every piece is attached, and the bishop's nave is never lost.
+2. Every piece is attached, and the bishop's nave is never lost. It never passes under a bridge
+   that's lower than its gable.
 3. Every branch comes from one of my rules, and answers a real lean or a real pruning.
 4. The notes tell the truth.
 5. A bridge or a wire cuts what's in its way, and with the standard rules it comes back bushier
@@ -17,7 +15,7 @@
 7. `--out` never overwrites the file that `--rules` or `--street` names.
 8. No rule of three pieces or fewer is impossible to use: it can grow on a host or stump that has
    free space around it.
-9. With the standard rules and no street file, each seed keeps giving the same building and notes.
+9. With the standard rules and no street file, each seed keeps giving the same page.
 10. Every callout points at what it names, and no arrow crosses a callout's words.
 11. A street file's hazards are met in order, and a figure that it gives is used exactly.
 12. Changing, adding or removing hazards from some line on never changes the trials before that
@@ -53,8 +51,8 @@
   its weight lies, measured from the average position of the wheels that touch the road. Exactly
   level counts as heavy to the east.
 - Weight over wheels is judged on the level, however far the building leans at a bump.
-- An obstacle judges a piece by its centre line, so a survivor's wing or coping, or the nave's roof,
-  may be drawn above it. A bridge cuts every piece that reaches above it. Wires, however low, snag
+- An obstacle judges any piece but the nave by its centre line, so a survivor's wing or coping may
+  be drawn above it. A bridge cuts every piece that reaches above it. Wires, however low, snag
   only spires, pinnacles, roses and gargoyles, and pass the rest. Regrowth starts after the obstacle,
   so it may be taller.
 - If a pruning would take the nave or topple the building, the convoy goes round, nothing is cut,

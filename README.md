@@ -55,7 +55,7 @@ stone for 1,000 new pieces, counting any that are lost, and the notes say when i
 A height that's left out is never below 24.0. However low they are, wires snag only pointed pieces,
 and a bridge cuts what reaches above it. The tower that left the yard is 23.5 m tall, so a bridge at
 23.4 takes it off, and its stump follows the `cut tower` rules. But the nave is never lost, so the
-convoy goes round a bridge below 11.0 m, the nave's centre line, and the note says why.
+convoy goes round a bridge below 16.4 m, the tip of the nave's gable, and the note says why.
 
 Editing a street from some line on leaves the trials before it as they were. A printed street, given
 back with the same seed and rules, gives the same page. `--print-street` can't go with `--notes` or
@@ -84,8 +84,8 @@ For any seed, rules and street, at every stage of the journey, provided that the
 - Each use of a rule after a bump shifts the balance against the lean. That's checked before it's
   built, and the proof is that the check can't be skipped.
 - A pruning removes exactly the pieces that are in the way, and those that they carried. A piece is
-  in the way if its centre line reaches above a bridge, or above wires if it's pointed. So the nave,
-  whose centre line is at 11.0 m, passes a bridge of that height though its roof is over 5 m higher.
+  in the way if its centre line reaches above a bridge, or above wires if it's pointed. The nave is
+  judged by its gable, and never passes under a bridge below 16.4 m.
 - What grows back comes from that pruning's stumps, or from that same regrowth.
 - The convoy goes round an obstacle exactly when the nave is in the way or the pruning would topple
   the building, and the right reason is recorded. It passes under with no loss only if nothing is in
@@ -120,6 +120,7 @@ but the seed's.
 - A wobble goes unanswered only if no rule has a place where it would often fit and help, or the
   stone has run out.
 - Each trial meets the hazard of the seed's own street, and every bump gives some lean.
+- The nave, as it's drawn, fits under exactly those bridges that it's let through.
 - Casters keep clear of the trailers and of each other.
 - Each fact in the notes matches the street and the buildings before and after its trial, and is on
   the page. So does the count beside each rule.

@@ -214,7 +214,12 @@ pub fn Obstacle.strikes(self, piece: Piece) -> Bool {
 }
 
 pub spec fn is_in_way(piece: Piece, obstacle: Obstacle) -> Bool {
-  is_too_high = piece.root.y > obstacle.clearance or piece.tip.y > obstacle.clearance
+  is_too_high = if piece.kind == :nave {
+    obstacle.clearance < 1640
+  } else {
+    piece.root.y > obstacle.clearance or piece.tip.y > obstacle.clearance
+  }
+
   match obstacle.overhead {
     :bridge => is_too_high
     :wires => is_too_high and piece.kind is :spire | :pinnacle | :rose | :gargoyle

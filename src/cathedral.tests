@@ -55,9 +55,9 @@ test "a pruning that would take the only prop is refused" {
 
 test "the nave isn't driven through a bridge, but wires pass it however low they are" {
   yard = Cathedral.new()
-  expect yard.pruned(Obstacle { overhead: :bridge, clearance: 1099 }) is none
+  expect yard.pruned(Obstacle { overhead: :bridge, clearance: 1639 }) is none
   expect yard.pruned(Obstacle { overhead: :wires, clearance: 300 }) == yard
 
-  cut = yard.pruned(Obstacle { overhead: :bridge, clearance: 1100 }) else panic("it fell")
+  cut = yard.pruned(Obstacle { overhead: :bridge, clearance: 1640 }) else panic("it fell")
   expect cut.standing() == yard.pieces[..1]
 }

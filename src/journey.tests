@@ -346,7 +346,7 @@ test "a street of low obstacles passes the audit, and comes back bushier" (
 }
 
 test "the stump of the yard's tower follows the `cut tower` rules" {
-  hazards: Street = [:overhead(:bridge, each(110, 234))]
+  hazards: Street = [:overhead(:bridge, each(164, 234))]
   rules = rulebook.standard()
   trials = tow(each(1..=4), rules, hazards)
   audit_along(hazards, trials, rules)
@@ -355,7 +355,7 @@ test "the stump of the yard's tower follows the `cut tower` rules" {
 }
 
 test "it goes round a bridge that's below the nave, and loses nothing" {
-  height = each(30, 44, 109)
+  height = each(30, 44, 109, 110, 163)
   trial = tow(5, rulebook.standard(), [:underfoot(:kerb, none), :overhead(:bridge, height)])[1]
   bridge = Obstacle { overhead: :bridge, clearance: 10 * height }
   expect trial.event == :went_round(bridge, :losing_the_nave) and trial.after == trial.before

@@ -1,7 +1,7 @@
 // What each kind of piece looks like, as shapes in the street's centimetres, back to front.
 import ./cathedral { trailer_wheels }
 import ./ink { Colour, Shape, box, circle, curve, line, solid, wash }
-import ./piece { Piece }
+import ./piece { Piece, gable_height }
 import ./vec { Vec, vec }
 
 // Lets a piece be drawn upright and one unit square, whichever way it points.
@@ -412,7 +412,12 @@ fn nave() -> List<Shape> {
   found
     + west_end.block(:old_stone, [(215.0, 250.0), (215.0, 1200.0), (160.0, 1320.0)])
     + [west_end.lancet(:ruby, 0.0, 75.0, 560.0, 1050.0)]
-    + transept.block(:stone, [(340.0, 250.0), (340.0, 1220.0), (390.0, 1220.0), (0.0, 1640.0)])
+    + transept.block(:stone, [
+      (340.0, 250.0),
+      (340.0, 1220.0),
+      (390.0, 1220.0),
+      (0.0, F64(gable_height)),
+    ])
     + [
       transept.lancet(:old_stone, 0.0, 290.0, 250.0, 960.0),
       transept.lancet(:dark, 0.0, 240.0, 250.0, 890.0),

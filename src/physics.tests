@@ -54,7 +54,8 @@ pub fn leans_by(pieces: [Piece], bump_size: Int, degrees: F64) -> Bool {
 
 pub fn is_in_way(piece: Piece, obstacle: Obstacle) -> Bool {
   snags = obstacle.overhead == :bridge or [Kind.spire, :pinnacle, :rose, :gargoyle].has(piece.kind)
-  not piece.is_lost and snags and max(piece.root.y, piece.tip.y) > obstacle.clearance
+  top = if piece.kind == :nave { 1640 } else { max(piece.root.y, piece.tip.y) }
+  not piece.is_lost and snags and top > obstacle.clearance
 }
 
 // What would be left if it were driven straight on.

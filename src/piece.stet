@@ -30,6 +30,9 @@ pub table Kind | length: Int | girth: Int | tonnes: Int | bears_from: Percent | 
   bell         | 420         | 260        | 9           | 90                  | 100
 }
 
+// The tip of the nave's gable, above the road.
+pub const gable_height = 1640
+
 // A piece's size, in percent of its kind's full size.
 pub type Scale = Int where 1 <= it <= 200
 
@@ -71,7 +74,11 @@ pub fn Piece.bear(self, number: Size, shoot: Shoot) -> Piece {
 }
 
 pub fn Piece.girth(self) -> Int { @kind.girth * @scale / 100 }
-pub fn Piece.top(self) -> Int { max(@root.y, @tip.y) }
+
+// The height that an obstacle judges it by: the top of its spine, or of the nave's gable.
+pub fn Piece.top(self) -> Int {
+  if @kind == :nave { gable_height } else { max(@root.y, @tip.y) }
+}
 
 pub fn Piece.facing(self) -> Side {
   if @tip.x < @root.x { :west } else { :east }

@@ -192,11 +192,11 @@ test "the building stays legible under an obstacle of any height, whose caption 
 }
 
 test "a low obstacle is drawn at its true height, and neither it nor the building hides the other" {
-  (overhead, tenths) = (each(Overhead.all), each(30, 58, 109, 110, 200, 239))
+  (overhead, tenths) = (each(Overhead.all), each(30, 58, 109, 110, 163, 164, 200, 239))
   hazards = List.filled(each(0, 6), Hazard.underfoot(:kerb, none)) + [:overhead(overhead, tenths)]
   trial = journey.tow(2, each(rules.standard(), []), hazards)[hazards.size - 1]
   (shapes, caption) = scene(trial)
-  detour = if overhead == :bridge and tenths < 110 { ", went round" } else { "" }
+  detour = if overhead == :bridge and tenths < 164 { ", went round" } else { "" }
   expect caption == "{overhead.name}, {tenths / 10}.{tenths % 10} m{detour}"
 
   stonework = building(trial)

@@ -33,7 +33,7 @@ assert "Out of stone." in ending[1] and int(ending[2].replace(",", "")) <= 1002
 END
 
 # A thicket that's cut to the nave again and again runs out of stone.
-{ yes 'cobbles 100' | head -8; yes 'low bridge 11' | head -10; echo 'tram wires 3'; echo 'low bridge 3'; } > low.street
+{ yes 'cobbles 100' | head -8; yes 'low bridge 16.4' | head -10; echo 'tram wires 3'; echo 'low bridge 3'; } > low.street
 "$PROGRAM" 1 --street low.street --out low.svg
 grep -q 'bridge, 3.0 m, went round' low.svg
 "$PROGRAM" 1 --street low.street --notes > notes
