@@ -9,7 +9,7 @@ import ./physics { list_of }
 import ./piece { Kind, Point, Shoot }
 import ./reading
 import ./rules as rulebook
-import ./vec { Bounds, Vec }
+import ./vec { Vec }
 
 // Of 40 shapes for this rule on this host, how many have room and shift the weight a millimetre or
 // more toward level.
@@ -108,20 +108,13 @@ fn is_on(shapes: [Shape], point: Vec) -> Bool {
   shapes.any(shape => reading.is_inside(shape.points, point))
 }
 
-fn grid_over(area: Bounds) -> List<Vec> {
-  step = area.size().times(1.0 / 11.0)
-  List.filled_by(11 * 11, at => {
-    area.low.plus(vec(step.x * (F64(at % 11) + 0.5), step.y * (F64(at / 11) + 0.5)))
-  })
-}
-
 // Whether a quarter of each new piece shows, as drawn, from behind its host and its elder siblings.
 fn can_be_made_out(proposal: Proposal) -> Bool {
   pieces = proposal.building.pieces
   var in_front = outlines(pieces[proposal.sprouting.site.host])
   for piece in pieces[proposal.sprouting.first..] {
     own = outlines(piece)
-    stone = grid_over(ink.extent(own)).filter(point => is_on(own, point))
+    stone = reading.grid_over(ink.extent(own)).filter(point => is_on(own, point))
     seen = stone.count(point => not is_on(in_front, point))
     if 4 * seen < stone.size { return false }
     in_front += own

@@ -169,6 +169,30 @@ test "at any length, the page has a sketch and a note for each hazard, and nothi
   expect not building.any(box => crosses(last_arrow, box))
 }
 
+// Whether a quarter or more of this mark shows from behind those that are drawn after it.
+fn is_in_sight(marks: [reading.Mark], index: Size) -> Bool {
+  outline = marks[index].corners
+  own = reading.grid_over(Bounds.around(outline)).filter(point => is_inside(outline, point))
+  in_front = marks[index + 1..].filter(mark => mark.fill != "none" and mark.stroke != "none")
+  4 * own.count(point => not in_front.any(mark => is_inside(mark.corners, point))) >= own.size
+}
+
+test "the note and the foot count just the bells that the large drawing shows" {
+  (seed, book) = (each(4, 1, 2, 3), rules.parse("cut tower -> bell"))
+  svg = render(seed, book, journey.tow(seed, book, [:overhead(:bridge, 200)]))
+  marks = marks_in(svg)
+  var bells = 0
+  for index, mark in marks {
+    is_bell = mark.is_in(:gold, :ink)
+      and mark.corners.size == 13
+      and mark.corners[0].y < mark.corners[5].y - 50.0
+    if is_bell and is_in_sight(marks, index) { bells += 1 }
+  }
+
+  expect bells > 0 and writing(svg).contains("Lost 1 piece. {bells} grew back.")
+  expect writing(svg).contains(" bell ×{bells} ")
+}
+
 test "a bridge at 20.0 m takes the yard's tower out of the large drawing" {
   (book, (height, is_cut)) = (rules.standard(), each((200, true), (235, false)))
   trials = journey.tow(5, book, [:overhead(:bridge, height)])

@@ -125,6 +125,14 @@ pub fn is_inside(outline: [Vec], point: Vec) -> Bool {
   crossings % 2 == 1
 }
 
+// Evenly spread points, `count` to a side.
+pub fn grid_over(area: Bounds, count: Size = 11) -> List<Vec> {
+  step = area.size().times(1.0 / F64(count))
+  List.filled_by(count * count, at => {
+    area.low.plus(vec(step.x * (F64(at % count) + 0.5), step.y * (F64(at / count) + 0.5)))
+  })
+}
+
 pub fn Mark.is_in(self, fill: Colour, stroke: Colour) -> Bool {
   @fill == fill.code and @stroke == stroke.code
 }
