@@ -178,6 +178,42 @@ test "a gargoyle isn't hidden under the haunch of a rising buttress" {
   check_fans(rulebook.parse("rose -> buttress buttress gargoyle")[0], 13)
 }
 
+// Some of each piece from a stump on the nave shows from behind all that's drawn in front of it.
+fn check_in_view(trial: journey.Trial, book: [Rule]) {
+  pieces = trial.after.pieces
+  for Sprouting { rule, site, first } in trial.sproutings {
+    if site.host != 0 or site.stump is none { continue }
+    for number in first..first + book[rule].shoots.size {
+      own = outlines(pieces[number])
+      in_front =
+        pieces[..number].filter(piece => not piece.is_lost).flat_map(piece => outlines(piece))
+      expect reading.grid_over(ink.extent(own), 40)
+        .any(point => is_on(own, point) and not is_on(in_front, point))
+    }
+  }
+}
+
+test "whatever grows from the stump of the yard's tower is in view" (
+  seed: Int,
+  kinds: books.ShortList,
+) {
+  book: List<Rule> = [Rule { is_for_stump: true, from: :tower, shoots: kinds }]
+  check_in_view(journey.tow(seed, book, [:overhead(:bridge, 200)])[0], book)
+}
+
+test "so is whatever grows from any stump on the nave, among other stonework" (
+  seed: Int,
+  cut: books.ShortList,
+  kinds: books.ShortList,
+  obstacles: books.LowObstacles,
+) {
+  set_time_limit(120s)
+  book = [Rule { is_for_stump: false, from: :nave, shoots: cut }]
+    + cut.map(from => Rule { is_for_stump: true, from, shoots: kinds })
+    + rulebook.standard()
+  for trial in journey.tow(seed, book, books.low_street(obstacles)) { check_in_view(trial, book) }
+}
+
 // Returns the cathedral that left the yard, after a bridge took pinnacles enough to leave this much
 // stone. The last of them is the last piece.
 fn with_stone_left(left: Size) -> Cathedral {
