@@ -25,6 +25,7 @@ None.
     this stops or cuts short says "Out of stone.", and doesn't blame the rules.
 15. The page has one sketch and one note for each hazard, and none overlaps another or runs off it.
 16. In the large drawing, each gargoyle can be told from the one that it sits on.
+17. Each piece that grows from a stump on the nave is at least partly in view.
 
 ## Other rules that a user would notice
 - A seed's own street has 14 hazards. The first is a pothole, and two bridges and one set of wires
@@ -68,6 +69,9 @@ None.
 - The road, the trailers and the nave's body aren't free space. So a rule may go unused on a host
   that's low down or sunk in the nave's roof, and now and then on one that leans far over. The stump
   of the yard's tower is sunk in the nave, so a `cut tower` rule with two buttresses may not fit there.
+- A piece from a stump on the nave is in view if about 0.4 m² of it shows. A bell needs 1.25 m², not
+  counting its bracket. If a pruning would otherwise grow nothing back because every shape is hidden,
+  the shoots lengthen until they show. That keeps the standard rules bushier.
 - A buttress that's too high, or too near another wheel, keeps its wheel in the air. That wheel bears
   no weight.
 - A lone piece is "counterweight" only if it's on the raised side of the wheels' average position.

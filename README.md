@@ -57,6 +57,10 @@ and a bridge cuts what reaches above it. The tower that left the yard is 23.5 m 
 23.4 takes it off, and its stump follows the `cut tower` rules. But the nave is never lost, so the
 convoy goes round a bridge below 16.4 m, the tip of the nave's gable, and the note says why.
 
+Each piece that grows from a stump on the nave is at least partly in view, and never wholly behind
+the nave or other stonework. Where there's no such place, fewer grow, and the notes count only those.
+Other regrowth may crowd in behind older stonework.
+
 Editing a street from some line on leaves the trials before it as they were. A printed street, given
 back with the same seed and rules, gives the same page. `--print-street` can't go with `--notes` or
 `--print-rules`.
@@ -117,6 +121,7 @@ but the seed's.
   while the stone lasts.
 - Every rule of up to three pieces can grow on a lone host or stump, with at least a quarter of each
   piece in view. No standard rule fans out, and a few standard streets are pinned.
+- Each piece from a stump on the nave is partly in view.
 - A wobble goes unanswered only if no rule has a place where it would often fit and help, or the
   stone has run out.
 - Each trial meets the hazard of the seed's own street, and every bump gives some lean.

@@ -6,6 +6,7 @@ import ./cathedral { Cathedral, excess, spread }
 import ./piece { Piece, Side }
 import ./rules { Rule }
 import ./shoots { Layout, Site }
+import ./sight
 import ./vec { vec }
 
 // How many new pieces a journey may build, counting any that are later lost.
@@ -27,7 +28,7 @@ pub data Growth {
   is_out_of_stone: Bool = false,  // Want of stone stopped the growth, or cut it short.
 }
 
-type Outcome = grew | found_nothing | out_of_stone
+type Outcome = grew | found_nothing | found_only_hidden | out_of_stone
 
 data Proposal { building: Cathedral, sprouting: Sprouting, score: F64 }
 
@@ -139,6 +140,17 @@ fn propose(building: Cathedral, rules: [Rule], bud: Bud, edit rng: Rng) -> Propo
   }
 }
 
+// A stump on the nave is sunk in its roof, where whole pieces could grow and never be seen.
+fn Proposal.is_hidden(self) -> Bool {
+  Sprouting { site, first, .. } = @sprouting
+  if site.stump is none or site.host != 0 { return false }
+  for number in first..@building.pieces.size {
+    if not sight.is_in_view(@building.pieces[number], @building.pieces[..number]) { return true }
+  }
+
+  false
+}
+
 // Tries some of the buds, and grows the best that's acceptable, of those that there's stone for.
 fn Growth.sprout_one(edit self, rules: [Rule], choices: [Bud], aim: Aim, edit rng: Rng) -> Outcome {
   proved require all_apply(choices, @building.pieces, rules)
@@ -169,7 +181,9 @@ fn Growth.sprout_one(edit self, rules: [Rule], choices: [Bud], aim: Aim, edit rn
       proposal = propose(@building, rules, bud, edit rng) else continue
       is_best = best is not some(rival) or proposal.score > rival.score
       if not (is_best and aim.accepts(@building, proposal.building)) { continue }
-      if has_stone_for(@building, rules[bud.rule]) {
+      if proposal.is_hidden() {
+        if failure == :found_nothing { failure = :found_only_hidden }
+      } else if has_stone_for(@building, rules[bud.rule]) {
         best = proposal
       } else {
         failure = :out_of_stone
@@ -205,7 +219,7 @@ fn Growth.sprout_anywhere(edit self, rules: [Rule], choices: [Bud], aim: Aim) ->
     match @sprout_one(rules, [bud], aim, edit rng) {
       :grew => return :grew
       :out_of_stone => failure = :out_of_stone
-      :found_nothing => {}
+      :found_nothing | :found_only_hidden => {}
     }
   }
 
@@ -309,7 +323,16 @@ pub fn answer_pruning(
     // The stumps sprout again, and the shoots push through whatever is in their way.
     again = lost.flat_map(stump => stump_buds(building, rules, layouts, stump))
     crowded = (choices + again).map(bud => Bud { ..bud, least_room: -F64.infinity() })
-    outcome = growth.sprout_one(rules, crowded, :regrow, edit rng)
+    var outcome = growth.sprout_one(rules, crowded, :regrow, edit rng)
+
+    // Before the notes say that nothing grew back, the shoots stretch out into view.
+    if outcome == :found_only_hidden and growth.sproutings.is_empty() {
+      stretched = again.map(bud => Bud { ..bud, layout: :stretched, least_room: -F64.infinity() })
+      prove every bud in stretched { is_regrowth(bud.site, lost, building.pieces.size) }
+      outcome = growth.sprout_anywhere(rules, stretched, :regrow)
+      prove growth.comes_from(building, rules, :pruning(lost))
+    }
+
     if outcome == :out_of_stone { growth.is_out_of_stone = true }
     if outcome != :grew { break }
   }

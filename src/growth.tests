@@ -9,7 +9,7 @@ import ./physics { list_of }
 import ./piece { Kind, Point, Shoot }
 import ./reading
 import ./rules as rulebook
-import ./vec { Vec }
+import ./vec { Vec, vec }
 
 // Of 40 shapes for this rule on this host, how many have room and shift the weight a millimetre or
 // more toward level.
@@ -179,9 +179,8 @@ test "a gargoyle isn't hidden under the haunch of a rising buttress" {
 }
 
 // Some of each piece from a stump on the nave shows from behind all that's drawn in front of it.
-fn check_in_view(trial: journey.Trial, book: [Rule]) {
-  pieces = trial.after.pieces
-  for Sprouting { rule, site, first } in trial.sproutings {
+fn check_in_view(pieces: [Piece], sproutings: [Sprouting], book: [Rule]) {
+  for Sprouting { rule, site, first } in sproutings {
     if site.host != 0 or site.stump is none { continue }
     for number in first..first + book[rule].shoots.size {
       own = outlines(pieces[number])
@@ -198,7 +197,8 @@ test "whatever grows from the stump of the yard's tower is in view" (
   kinds: books.ShortList,
 ) {
   book: List<Rule> = [Rule { is_for_stump: true, from: :tower, shoots: kinds }]
-  check_in_view(journey.tow(seed, book, [:overhead(:bridge, 200)])[0], book)
+  trial = journey.tow(seed, book, [:overhead(:bridge, 200)])[0]
+  check_in_view(trial.after.pieces, trial.sproutings, book)
 }
 
 test "so is whatever grows from any stump on the nave, among other stonework" (
@@ -211,7 +211,39 @@ test "so is whatever grows from any stump on the nave, among other stonework" (
   book = [Rule { is_for_stump: false, from: :nave, shoots: cut }]
     + cut.map(from => Rule { is_for_stump: true, from, shoots: kinds })
     + rulebook.standard()
-  for trial in journey.tow(seed, book, books.low_street(obstacles)) { check_in_view(trial, book) }
+  for trial in journey.tow(seed, book, books.low_street(obstacles)) {
+    check_in_view(trial.after.pieces, trial.sproutings, book)
+  }
+}
+
+// Wires take one piece off the nave, from behind a wall of towers that they pass.
+test "the standard rules come back bushier, and in view, from a stump that's walled in" (
+  seed: Int,
+) {
+  set_time_limit(120s)
+  (kind, radius) = (each(Kind.spire, :pinnacle), each(1500.0, 2500.0))
+  pointed = Shoot { kind, along: 50, reach: Point { x: 0, y: 4000 }, scale: 100 }
+  wall = List.filled_by(37, index => {
+    end = vec(radius, 0.0).turned(5.0 * F64(index))
+    reach = Point { x: end.x.to_int_clamped(-2500, 2500), y: end.y.to_int_clamped(0, 2500) }
+    Shoot { ..pointed, kind: :tower, reach }
+  })
+
+  wires = Obstacle { overhead: :wires, clearance: 4500 }
+  cut = Cathedral.new().with_shoots(0, [pointed] + wall)?.pruned(wires) else panic("it fell")
+  var rng = random.new(seed)
+  book = rulebook.standard()
+  grown = answer_pruning(cut, book, List.filled(book.size, Layout.usual), [2], 5, edit rng)
+  expect grown.building.pieces.size >= cut.pieces.size + 5
+  check_in_view(grown.building.pieces, grown.sproutings, book)
+}
+
+// The second of a pair points east, along the inside of the nave.
+test "a pair that the nave would hide grows long enough to be seen" {
+  book = rulebook.parse("cut tower -> {each("bell bell", "gargoyle bell")}")
+  trial = journey.tow(each(1..=3), book, [:overhead(:bridge, 200)])[0]
+  expect trial.added().size >= 2
+  check_in_view(trial.after.pieces, trial.sproutings, book)
 }
 
 // Returns the cathedral that left the yard, after a bridge took pinnacles enough to leave this much

@@ -63,22 +63,32 @@ pub fn Shape.moved(self, to: fn(Vec) -> Vec) -> Shape {
   Shape { ..self, points: @points.map(point => to(point)) }
 }
 
-// Whether it's filled, and the point is inside it or within `margin` of its edge.
-pub fn Shape.covers(self, point: Vec, margin: F64) -> Bool {
+// Whether it's filled, and the point is inside it.
+pub fn Shape.has(self, point: Vec) -> Bool {
   if @fill == :bare { return false }
 
   // A ray from a point inside crosses an odd number of edges.
-  var is_inside = false
-  for index, a in @points {
-    b = @points[(index + 1) % @points.size]
-    if point.distance_to_segment(a, b) <= margin { return true }
+  var is_inside = false, a = @points[@points.size - 1]
+  for b in @points {
     if (a.y > point.y) != (b.y > point.y)
         and point.x < a.toward(b, (point.y - a.y) / (b.y - a.y)).x {
       is_inside = not is_inside
     }
+
+    a = b
   }
 
   is_inside
+}
+
+// Whether it's filled, and the point is inside it or within `margin` of its edge.
+pub fn Shape.covers(self, point: Vec, margin: F64) -> Bool {
+  if @fill == :bare { return false }
+  for index, a in @points {
+    if point.distance_to_segment(a, @points[(index + 1) % @points.size]) <= margin { return true }
+  }
+
+  @has(point)
 }
 
 pub fn extent(shapes: [Shape]) -> Bounds { Bounds.around(shapes.flat_map(shape => shape.points)) }

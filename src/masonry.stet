@@ -2,7 +2,7 @@
 import ./cathedral { trailer_wheels }
 import ./ink { Colour, Shape, box, circle, curve, line, solid, wash }
 import ./piece { Piece, gable_height }
-import ./vec { Vec, vec }
+import ./vec { Bounds, Vec, vec }
 
 // Lets a piece be drawn upright and one unit square, whichever way it points.
 data Frame { origin: Vec, across: Vec, along: Vec }
@@ -455,6 +455,12 @@ pub fn building_shapes(pieces: [Piece]) -> List<Shape> {
   }
 
   found
+}
+
+// A box that holds all of a piece's shapes, and is much quicker to find than they are.
+pub fn envelope(piece: Piece) -> Bounds {
+  foot = vec(F64(piece.tip.x), F64(piece.tip.y - piece.leg))
+  Bounds.around([Vec.of(piece.root), Vec.of(piece.tip), foot]).grown(2.5 * F64(piece.girth()))
 }
 
 // `number` is the piece's own, and only varies the colour of a roof. `coat` is for a gargoyle.

@@ -27,6 +27,9 @@ fn check_stonework(pieces: [Piece]) {
     joint = Vec.of(piece.root)
     expect has_stone_at(piece, joint) and has_stone_at(pieces[piece.host], joint)
 
+    drawn = ink.extent(shapes(piece, 0))
+    expect envelope(piece).has(drawn.low) and envelope(piece).has(drawn.high)
+
     lowest = shapes(piece, 0).flat_map(shape => shape.points.map(point => point.y)).min_by(y => y)
     expect lowest is some(y) and if piece.leg == piece.tip.y { y.abs() < 1.0 } else { y > 100.0 }
   }

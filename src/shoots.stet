@@ -3,6 +3,7 @@
 import random { Rng }
 import ./cathedral { Cathedral }
 import ./piece { Kind, Percent, Piece, Point, Shoot, Side }
+import ./sight
 import ./vec { Vec, vec }
 
 pub const smallest_scale = 62
@@ -14,8 +15,9 @@ const widest_swing = 180  // in degrees
 // Where shoots may grow: on a standing piece, or from the stump that a lost one left on it.
 pub data Site { host: Size, stump: Size? = none }
 
-// Whether a rule's pieces keep the usual bearings of their kinds, or swing apart to make room.
-pub type Layout = usual | fanned
+// Whether a rule's pieces keep the usual bearings of their kinds, swing apart to make room, or keep
+// their bearings and lengthen until they're in view.
+pub type Layout = usual | fanned | stretched
 
 // Returns one shoot of each kind, or none if one of them has no room. They go on alternate sides,
 // except that buttresses sometimes double up, as real ones do.
@@ -46,6 +48,10 @@ pub fn design(
     shoot = match layout {
       :usual => shape(building, host, stump, kind, side, 0, edit rng)
       :fanned => try fanned_shape(building, site.host, stump, kind, side, siblings, edit rng)
+      :stretched => {
+        usual = shape(building, host, stump, kind, side, 0, edit rng)
+        stretched(usual, building, site.host, siblings)
+      }
     }
 
     piece = host.bear(site.host, shoot)
@@ -88,6 +94,19 @@ fn fanned_shape(
   }
 
   none
+}
+
+// Lengthens a shoot until it comes out from behind the older pieces, as in the end it must.
+fn stretched(shoot: Shoot, building: Cathedral, host_number: Size, siblings: [Piece]) -> Shoot {
+  claim result.kind == shoot.kind and result.along == shoot.along
+
+  (host, older) = (building.pieces[host_number], building.pieces + siblings)
+  var reach = shoot.reach
+  while not sight.is_in_view(host.bear(host_number, Shoot { ..shoot, reach }), older) {
+    reach = Point { x: reach.x * 5 / 4, y: reach.y * 5 / 4 }
+  }
+
+  Shoot { ..shoot, reach }
 }
 
 // The piece may be up to `swing` degrees off its usual bearing.
