@@ -144,6 +144,12 @@ test "the standard rules keep giving each street the same building" {
   expect pieces.sum(piece => 7 * piece.tip.x + 3 * piece.tip.y + piece.leg + piece.host) == sum
 }
 
+test "buttresses on buttresses grow to 50 pieces or more, on each of the first hundred streets" {
+  set_time_limit(120s)
+  rules = rulebook.parse("nave -> buttress\nbuttress -> buttress")
+  expect tow(each(1..=100), rules)[13].after.standing().size >= 50
+}
+
 test "anything can sprout from the nave" {
   kind = each(Kind.all[1..])
   expect tow(1, rulebook.parse("nave -> {kind.name}"))[13].after.pieces.size > 2
