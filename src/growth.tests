@@ -134,9 +134,13 @@ fn free_bud(rule: Rule, layout: Layout, edit rng: Rng) -> (Cathedral, Bud) {
   (building, choices[0])
 }
 
-// It gets as many shapes as the engineer tries before saying that nothing helped.
 fn can_grow(rule: Rule, edit rng: Rng) -> Bool {
   (building, bud) = free_bud(rule, fanning.layouts([rule])[0], edit rng)
+  can_grow_at(building, bud, rule, edit rng)
+}
+
+// It gets as many shapes as the engineer tries before saying that nothing helped.
+fn can_grow_at(building: Cathedral, bud: Bud, rule: Rule, edit rng: Rng) -> Bool {
   for _ in 0..360 {
     proposal = propose(building, [rule], bud, edit rng) else continue
     if can_be_made_out(proposal) { return true }
@@ -154,6 +158,25 @@ test "every rule of up to three pieces can grow in free space, and each piece ca
   book = short_lists().map(shoots => Rule { is_for_stump, from, shoots })
   expect book.size == 9 + 9 * 9 + 9 * 9 * 9
   expect book.filter(rule => not can_grow(rule, edit rng)).map(rule => rule.text()).is_empty()
+}
+
+// A bell or a gargoyle sticks out sideways, so it may hang too low there to clear the traffic.
+test "however low a buttress is, a short rule can grow another on it, in the open" {
+  set_time_limit(120s)
+  (height, side) = (each(400, 550, 700, 850), each(Side.all))
+  reach = Point { x: 3000 * side.sign(), y: height - 1100 }
+  low = Shoot { kind: :buttress, along: 50 + 50 * side.sign(), reach, scale: 100, leg: height }
+  building = Cathedral.new().with_shoots(0, [low]) else panic("it fell")
+  book = short_lists()
+    .filter(kinds => kinds.has(:buttress) and not kinds.has(:bell) and not kinds.has(:gargoyle))
+    .map(shoots => Rule { is_for_stump: false, from: :buttress, shoots })
+  var rng = random.new(height), stuck = List<Text>()
+  for rule in book {
+    bud = buds(building, [rule], fanning.layouts([rule]), 2)[0]
+    if not can_grow_at(building, bud, rule, edit rng) { stuck.push(rule.text()) }
+  }
+
+  expect stuck.is_empty()
 }
 
 fn check_fans(rule: Rule, seed: Int) {
