@@ -45,7 +45,7 @@ None.
   stone." means that growth stopped where a rule that applied needed more than was left. So a rule
   of more than 1,000 pieces can bring it on at any time.
 - A buttress that slopes down is lost only with its host, and leaves no stump. So a `cut buttress`
-  rule needs one that has fanned upward, and the standard `cut buttress` line always shows ×0.
+  rule needs one that rises, and the standard `cut buttress` line always shows ×0.
 - A rare street opens differently from the spec's story: on about 1 in 400, such as 878 and 1810, the
   third trial isn't the spire's two buttresses, since none was found that had room and helped.
 - The cathedral is seen from the side, with west on the left. Any bump leans it toward the side where
@@ -72,6 +72,8 @@ None.
 - A piece from a stump on the nave is in view if about 0.4 m² of it shows. A bell needs 1.25 m², not
   counting its bracket. If a pruning would otherwise grow nothing back because every shape is hidden,
   the shoots lengthen until they show. That keeps the standard rules bushier.
+- A buttress on a buttress rises as steeply as it would have fallen. Nothing else rises to clear the
+  road, so a rule that hangs a bell or a gargoyle on a low buttress may still go unused.
 - A buttress that's too high, or too near another wheel, keeps its wheel in the air. That wheel bears
   no weight.
 - A lone piece is "counterweight" only if it's on the raised side of the wheels' average position.

@@ -26,7 +26,8 @@ to hold them. A longer book lists its first 47 and then "and N more", though all
 
 Any rule with one, two or three pieces after the arrow can grow where there's free space, and its
 pieces fan out if they'd crowd each other. A rule of four or more is accepted, but may never fit. A
-`cut buttress` rule needs a buttress that has fanned upward, since no other leaves a stump.
+buttress on a buttress rises if sloping down would take it too near the road. A `cut buttress` rule
+needs a buttress that has risen or fanned upward, since no other leaves a stump.
 
 To lay out your own street, write a file or start from a seed's fourteen hazards:
 
@@ -121,6 +122,7 @@ but the seed's.
   while the stone lasts.
 - Every rule of up to three pieces can grow on a lone host or stump, with at least a quarter of each
   piece in view. No standard rule fans out, and a few standard streets are pinned.
+- With `nave -> buttress` and `buttress -> buttress`, seeds 1 to 100 arrive with at least 50 pieces.
 - Each piece from a stump on the nave is partly in view.
 - A wobble goes unanswered only if no rule has a place where it would often fit and help, or the
   stone has run out.

@@ -147,7 +147,10 @@ test "the standard rules keep giving each street the same building" {
 test "buttresses on buttresses grow to 50 pieces or more, on each of the first hundred streets" {
   set_time_limit(120s)
   rules = rulebook.parse("nave -> buttress\nbuttress -> buttress")
-  expect tow(each(1..=100), rules)[13].after.standing().size >= 50
+  seed = each(1..=100)
+  trials = tow(seed, rules)
+  audit(seed, trials, rules)
+  expect trials[13].after.standing().size >= 50
 }
 
 test "anything can sprout from the nave" {

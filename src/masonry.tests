@@ -47,6 +47,13 @@ test "as drawn, anything is joined to anything" {
   check_stonework(journey.tow(1, book)[13].after.pieces)
 }
 
+test "so is a buttress that rises from another" {
+  book = rules.parse("nave -> buttress\nbuttress -> buttress")
+  pieces = journey.tow(2, book)[13].after.pieces
+  expect pieces.any(piece => piece.kind == :buttress and piece.tip.y > piece.root.y)
+  check_stonework(pieces)
+}
+
 test "the nave is drawn on the four wheels that bear it, with the bishop aboard" {
   drawn = shapes(Cathedral.new().pieces[0], 0)
   tyres = drawn.filter(shape => shape.points.any(point => point.y.abs() < 1.0))

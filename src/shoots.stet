@@ -46,10 +46,10 @@ pub fn design(
 
     stump = site.stump.map(number => building.pieces[number])
     shoot = match layout {
-      :usual => shape(building, host, stump, kind, side, 0, edit rng)
+      :usual => usual_shape(building, site.host, stump, kind, side, edit rng)
       :fanned => try fanned_shape(building, site.host, stump, kind, side, siblings, edit rng)
       :stretched => {
-        usual = shape(building, host, stump, kind, side, 0, edit rng)
+        usual = usual_shape(building, site.host, stump, kind, side, edit rng)
         stretched(usual, building, site.host, siblings)
       }
     }
@@ -64,6 +64,29 @@ pub fn design(
   }
 
   shoots
+}
+
+// A chain of buttresses that all sloped down would soon meet the road, so there one rises instead.
+fn usual_shape(
+  building: Cathedral,
+  host_number: Size,
+  stump: Piece?,
+  kind: Kind,
+  side: Side,
+  edit rng: Rng,
+) -> Shoot {
+  claim result.kind == kind and if stump is some(cut) { result.along == cut.along }
+
+  host = building.pieces[host_number]
+  shoot = shape(building, host, stump, kind, side, 0, edit rng)
+  is_chained = kind == :buttress and host.kind == :buttress
+  if not is_chained or is_clear_of_road(host.bear(host_number, shoot)) { return shoot }
+
+  rising = Shoot { ..shoot, reach: Point { ..shoot.reach, y: -shoot.reach.y } }
+  Shoot {
+    ..rising,
+    leg: leg_from(building, host.bear(host_number, rising).tip, shoot.scale, edit rng),
+  }
 }
 
 // Lets a piece swing further and further, until it stands out from its host and its siblings. It
