@@ -223,3 +223,27 @@ test "low wires that would have toppled it are sketched too, with their height" 
   expect caption == "wires, 5.8 m, went round"
   expect shapes[shapes.size - 1].points.all(point => point.y == 580.0)
 }
+
+// How wide and how high a trial's obstacle comes out on the page, among this many sketches.
+fn size_of_obstacle(trial: Trial, obstacle: Obstacle, count: Int) -> Vec {
+  var sheet = Sheet(random.new(1))
+  draw_one(edit sheet, trial, cells(count, bounds(0.0, 0.0, 1630.0, height(count)))[0])
+  parts = scenery.overhead(obstacle.overhead, 0.0, 1.0, 1.0).size
+
+  // It's drawn last, but for the ring around the trial's number.
+  marks = reading.marks_in(sheet.html().xml()).last_items(parts + 1)[..parts]
+  Bounds.around(marks.flat_map(mark => mark.corners)).size()
+}
+
+// With the standard rules, the wires of this street are about 200 wide and 18 high.
+test "a low bridge and low wires can be made out beside a mast of chapels" {
+  set_time_limit(120s)
+  hazards = List.filled(18, Hazard.underfoot(:pothole, none))
+    + [:overhead(:bridge, 45), :overhead(:wires, 58)]
+  trials = journey.tow(4, rules.parse("nave -> chapel\nchapel -> chapel"), hazards)
+  for trial in trials[18..] {
+    :went_round(obstacle, _) | :cleared(obstacle) = trial.event else panic("it loses nothing")
+    size = size_of_obstacle(trial, obstacle, 20)
+    expect size.x > 130.0 and size.y > 18.0
+  }
+}
