@@ -2,6 +2,7 @@ import random
 import ./books
 import ./cathedral { Overhead }
 import ./journey
+import ./piece { Point, Shoot }
 import ./reading { contrast, red_green_blue }
 import ./rules
 import ./street { Hazard }
@@ -246,4 +247,39 @@ test "a low bridge and low wires can be made out beside a mast of chapels" {
     size = size_of_obstacle(trial, obstacle, 20)
     expect size.x > 130.0 and size.y > 18.0
   }
+}
+
+type MastHeight = Int where 500 <= it <= 500_000
+type Overhang = Int where 0 <= it <= 30_000
+
+test "a low obstacle is plain, and at its true height against the nave, however tall the building" (
+  tall: MastHeight,
+  wide: Overhang,
+  overhead: Overhead,
+  tenths: books.LowHeight,
+) {
+  masts = [wide, -wide].map(x => Shoot {
+    kind: :tower,
+    along: 50,
+    reach: Point { x, y: tall },
+    scale: 62,
+  })
+
+  before = cathedral.Cathedral.new().with_shoots(0, masts) else panic("it fell")
+  obstacle = Obstacle { overhead, clearance: 10 * tenths }
+  after = before.pruned(obstacle) else before
+  trial = Trial { number: 1, event: :cleared(obstacle), before, after, sproutings: [] }
+  for count in [1, 8, 14, 20] {
+    size = size_of_obstacle(trial, obstacle, count)
+    expect size.x > 100.0 and size.y > 9.0
+    check_sketch_fits(trial, count)
+  }
+
+  // The whole nave is there, unmoved, and the obstacle crosses in front of it.
+  (shapes, nave) = (scene(trial).0, in_one_ink(masonry.shapes(before.pieces[0], 0), :paper, :ink))
+  expect nave.all(part => shapes.has(part))
+  spans = shapes.last_items(scenery.overhead(overhead, 0.0, 1.0, 1.0).size)
+    .map(part => ink.extent([part]))
+    .filter(span => span.low.x < ink.extent(nave).low.x and span.high.x > ink.extent(nave).high.x)
+  expect spans.map(span => span.low.y).min_by(y => y) == 10.0 * F64(tenths)
 }
