@@ -88,6 +88,8 @@ None.
 - A bridge or wire below 24.0 m is sketched at its true height, with that height in its caption, even
   if the convoy went round. It crosses in front of the building, in outline, so both can be made out.
   Going round a higher one shows just the building.
+- Beside such a low obstacle, a building that's over 50 m tall, and taller than the obstacle is drawn
+  wide, is sketched only up to 33 m, with a break. What's new or lost above that isn't shown.
 - Dark and pale gargoyles alternate along a chain, in three hues each. The sketches show no coats.
   A very large building is drawn with a finer pen.
 - A callout is left out only if there's no such piece, if every one is hidden behind other

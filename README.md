@@ -140,7 +140,8 @@ but the seed's.
 - On short and long streets, each sketch stays in its own cell, no line of the notes touches
   another, and no drawing runs off the paper. A building stays legible under a very high bridge.
 - An obstacle below 24.0 m is sketched and captioned at its true height, and neither it nor the
-  building hides the other.
+  building hides the other. It stays plain however tall the building is, which may then be sketched
+  only to its foot, with a break.
 - In the large drawing, each gargoyle's colour contrasts with that of the one it sits on.
 - As drawn, each joint is inside both of its pieces, and rolling wheels touch the road.
 - The same seed, rules and street give the same page, byte for byte, on one machine.

@@ -63,6 +63,18 @@ pub fn Shape.moved(self, to: fn(Vec) -> Vec) -> Shape {
   Shape { ..self, points: @points.map(point => to(point)) }
 }
 
+// The part of it that's no higher than `y`, if there's any.
+pub fn Shape.below(self, y: F64) -> Shape? {
+  var points = List<Vec>()
+  for index, a in @points {
+    if a.y <= y { points.push(a) }
+    b = @points.get(index + 1) else if @is_closed { @points[0] } else { a }
+    if (a.y <= y) != (b.y <= y) { points.push(vec(a.toward(b, (y - a.y) / (b.y - a.y)).x, y)) }
+  }
+
+  if points.is_empty() { none } else { Shape { ..self, points } }
+}
+
 // Whether it's filled, and the point is inside it.
 pub fn Shape.has(self, point: Vec) -> Bool {
   if @fill == :bare { return false }

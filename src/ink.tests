@@ -25,3 +25,11 @@ test "the pen gets finer for a huge building, but never vanishes" {
   view = View { origin: vec(0.0, 0.0), scale, pen_width: 2.0, shows_fine: true }
   expect view.with_finer_pen_below(1.0).pen_width == pen_width
 }
+
+test "a shape is cut off level, and an open one isn't closed" {
+  peak: List<Vec> = [vec(0.0, 0.0), vec(8.0, 0.0), vec(4.0, 4.0)]
+  expect solid(:stone, peak).below(4.0) == solid(:stone, peak)
+  expect solid(:stone, peak).below(2.0) == solid(:stone, peak[..2] + [vec(6.0, 2.0), vec(2.0, 2.0)])
+  expect line(peak).below(2.0) == line(peak[..2] + [vec(6.0, 2.0)])
+  expect line(peak).below(-1.0) is none
+}

@@ -73,6 +73,22 @@ pub fn breaks(west: F64, east: F64, y: F64) -> List<Shape> {
   })
 }
 
+// The same mark across a whole building, which is left out above height `y`.
+pub fn long_break(west: F64, east: F64, y: F64) -> List<Shape> {
+  (middle, unit) = ((west + east) / 2.0, (east - west) / 20.0)
+  zigzag = [
+    vec(-11.5, 0.0),
+    vec(-1.5, 0.0),
+    vec(-0.5, 1.5),
+    vec(0.5, -1.5),
+    vec(1.5, 0.0),
+    vec(11.5, 0.0),
+  ]
+  [0.0, 1.2 * unit].map(gap => {
+    line(zigzag.map(point => vec(middle, y + gap).plus(point.times(unit)))).inked(:ink, 1.4)
+  })
+}
+
 // One side of a bridge, in courses of stone.
 fn pier(west: F64, width: F64, height: F64) -> List<Shape> {
   List.filled_by(8, course => {

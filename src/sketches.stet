@@ -17,6 +17,10 @@ const fewest_columns = 3
 const narrowest_view = 4950.0  // in centimetres
 const deepest_bump = 302.0     // as it's drawn
 
+// Beside a low obstacle, a slender building that's taller than this is sketched only to its foot.
+const tallest_whole = 5000.0
+const foot_height = 3300.0
+
 fn in_one_ink(shapes: [Shape], fill: Colour, stroke: Colour) -> List<Shape> {
   shapes.filter(shape => not shape.is_fine).map(shape => {
     Shape {
@@ -57,11 +61,26 @@ fn leaning(trial: Trial, wobble: Wobble) -> List<Shape> {
 // Below 24.0 m, an obstacle is down among the nave and the thickest of the stonework.
 fn is_low(obstacle: Obstacle) -> Bool { obstacle.clearance < 2400 }
 
-// The building would hide a low obstacle, so that stands well out to each side and crosses in
-// front. A bridge's deck is only outlined, so as not to hide the building in turn.
-fn crossed_by(shapes: [Shape], obstacle: Obstacle) -> List<Shape> {
+// The building would hide a low obstacle, so that stands well out to each side.
+fn span_across(shapes: [Shape]) -> Bounds {
   extent = ink.extent(shapes)
-  span = extent.grown(max(700.0, extent.size().x * 0.14))
+  extent.grown(max(700.0, extent.size().x * 0.14))
+}
+
+// A building that's taller than the obstacle is wide would shrink it to a speck, so it's broken
+// off.
+fn whole_or_foot(shapes: [Shape]) -> List<Shape> {
+  if ink.extent(shapes).high.y <= max(tallest_whole, span_across(shapes).size().x) { return shapes }
+
+  foot = shapes.filter_map(shape => shape.below(foot_height))
+  extent = ink.extent(foot)
+  foot + scenery.long_break(extent.low.x, extent.high.x, foot_height)
+}
+
+// A low obstacle crosses in front. A bridge's deck is only outlined, so as not to hide the building
+// in turn.
+fn crossed_by(shapes: [Shape], obstacle: Obstacle) -> List<Shape> {
+  span = span_across(shapes)
   parts = scenery.overhead(obstacle.overhead, span.low.x, span.high.x, F64(obstacle.clearance))
   shapes + parts.map(part => {
     if part.fill == :paper { solid(:bare, part.points).inked(:ink, 1.8) } else { part }
@@ -71,7 +90,7 @@ fn crossed_by(shapes: [Shape], obstacle: Obstacle) -> List<Shape> {
 // An obstacle that's far above the building would shrink it to a speck, so it's drawn lower.
 fn ducking(trial: Trial, obstacle: Obstacle) -> List<Shape> {
   shapes = building(trial)
-  if is_low(obstacle) { return crossed_by(shapes, obstacle) }
+  if is_low(obstacle) { return crossed_by(whole_or_foot(shapes), obstacle) }
 
   extent = ink.extent(shapes)
   margin = extent.size().x * 0.07

@@ -249,23 +249,30 @@ test "a low bridge and low wires can be made out beside a mast of chapels" {
   }
 }
 
-type MastHeight = Int where 500 <= it <= 500_000
-type Overhang = Int where 0 <= it <= 30_000
+type Storeys = Int where 1 <= it <= 200
+type Splay = Int where 0 <= it <= 900
+
+// Two masts of towers on the nave, which lean apart by this much for each 10 m that they rise.
+fn with_masts(storeys: Storeys, splay: Splay) -> cathedral.Cathedral {
+  var building = cathedral.Cathedral.new()
+  for index in 0..2 * storeys {
+    (host, along) = if index < 2 { (0, 50) } else { (index, 100) }
+    reach = Point { x: if index % 2 == 0 { splay } else { -splay }, y: 1000 }
+    building = building.with_shoots(host, [Shoot { kind: :tower, along, reach, scale: 62 }])
+      else panic("it fell")
+  }
+
+  building
+}
 
 test "a low obstacle is plain, and at its true height against the nave, however tall the building" (
-  tall: MastHeight,
-  wide: Overhang,
+  storeys: Storeys,
+  splay: Splay,
   overhead: Overhead,
   tenths: books.LowHeight,
 ) {
-  masts = [wide, -wide].map(x => Shoot {
-    kind: :tower,
-    along: 50,
-    reach: Point { x, y: tall },
-    scale: 62,
-  })
-
-  before = cathedral.Cathedral.new().with_shoots(0, masts) else panic("it fell")
+  set_time_limit(120s)
+  before = with_masts(storeys, splay)
   obstacle = Obstacle { overhead, clearance: 10 * tenths }
   after = before.pruned(obstacle) else before
   trial = Trial { number: 1, event: :cleared(obstacle), before, after, sproutings: [] }
@@ -273,6 +280,15 @@ test "a low obstacle is plain, and at its true height against the nave, however 
     size = size_of_obstacle(trial, obstacle, count)
     expect size.x > 100.0 and size.y > 9.0
     check_sketch_fits(trial, count)
+  }
+
+  // Whatever is left out is marked by a break, above the obstacle.
+  stonework = building(trial)
+  sketched = whole_or_foot(stonework)
+  if sketched != stonework {
+    (foot, mark) = (ink.extent(sketched[..sketched.size - 2]), ink.extent(sketched.last_items(2)))
+    expect mark.low.x < foot.low.x and foot.high.x < mark.high.x
+    expect mark.low.y < foot.high.y < mark.high.y and foot.high.y > 2400.0
   }
 
   // The whole nave is there, unmoved, and the obstacle crosses in front of it.
