@@ -240,9 +240,7 @@ test "so is whatever grows from any stump on the nave, among other stonework" (
 }
 
 // Wires take one piece off the nave, from behind a wall of towers that they pass.
-test "the standard rules come back bushier, and in view, from a stump that's walled in" (
-  seed: Int,
-) {
+test "the standard rules come back bushier, and in view, from a stump that's walled in" {
   set_time_limit(120s)
   (kind, radius) = (each(Kind.spire, :pinnacle), each(1500.0, 2500.0))
   pointed = Shoot { kind, along: 50, reach: Point { x: 0, y: 4000 }, scale: 100 }
@@ -254,7 +252,7 @@ test "the standard rules come back bushier, and in view, from a stump that's wal
 
   wires = Obstacle { overhead: :wires, clearance: 4500 }
   cut = Cathedral.new().with_shoots(0, [pointed] + wall)?.pruned(wires) else panic("it fell")
-  var rng = random.new(seed)
+  var rng = random.new(each(1..=4))
   book = rulebook.standard()
   grown = answer_pruning(cut, book, List.filled(book.size, Layout.usual), [2], 5, edit rng)
   expect grown.building.pieces.size >= cut.pieces.size + 5

@@ -39,6 +39,13 @@ grep -q 'bridge, 3.0 m, went round' low.svg
 "$PROGRAM" 1 --street low.street --notes > notes
 grep -q 'Nothing grew back\. Out of stone\.' notes
 
+# Low wires, again and again, wall in the stumps on the nave. Each pruning still comes back bushier.
+for seed in $(seq 1 20); do
+  { echo 'low bridge 20'; for height in 22.2 25.2 22.0 23.2 22.9 27.2 24.2 26.4 24.9; do echo "tram wires $height"; done; } > wires.street
+  "$PROGRAM" "$seed" --street wires.street --notes > notes
+  if grep 'Lost [0-9]' notes | grep -v -e 'Bushier\.' -e 'Out of stone\.'; then echo "seed $seed"; exit 1; fi
+done
+
 # A link to the street's file is no way round its protection.
 cp rough.street kept.street
 ln -s rough.street link.street
