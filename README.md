@@ -1,17 +1,30 @@
 # One More Buttress Should Do
 
-Tows a modest cathedral down a bumpy street. Each wobble sprouts stonework that causes the next
-wobble, and low bridges and tram wires only make it bushier. You get an SVG page from the engineer's
-notebook: a small sketch of each trial, one enormous stone thicket on casters, and the notes.
+This program tows a modest cathedral down a bumpy street, and draws what becomes of it. Each wobble
+sprouts stonework that causes the next wobble, and low bridges and tram wires only make it bushier.
+You give it a seed, and you get an SVG page from the engineer's notebook. The page has a small sketch
+of each trial, one enormous stone thicket on casters, and the notes.
 
-## Running it
+## Drawing a page
 
-Build it with `stet build`, which writes tmp/main.
+Build the program, and then give it a seed:
 
-    tmp/main 9 --out page.svg     # any 64-bit whole number is a seed; without --out, it prints
-    tmp/main 9 --notes            # just the notes, as text
+    stet build
+    tmp/main 9 --out page.svg
 
-To change what sprouts from what:
+Open page.svg in a browser to see the result. The seed can be any 64-bit whole number, and is 1 if
+you leave it out. Without `--out`, the page is printed. With `--notes`, you get just the notes:
+
+    $ tmp/main 664 --notes | head -2
+    Trial 1. Pothole, 27 cm. Leaned 8.2° west. Added buttress, with small wheel. Now heavy to the east. A simple matter.
+    Trial 2. Road hump, 15 cm. Leaned 2.8° east. Added spire to buttress as counterweight. Now heavy to the west. Quite usual.
+
+The program exits with 2 for a mistake in the options, the rules or the street, and with 1 if it
+can't write its output.
+
+## Changing what sprouts from what
+
+Print the standard rules, edit them, and give them back:
 
     tmp/main --print-rules > my.rules
     echo 'gargoyle -> gargoyle rose' >> my.rules
@@ -19,26 +32,24 @@ To change what sprouts from what:
 
 `spire -> buttress buttress` lets a spire sprout two buttresses. `cut spire -> pinnacle pinnacle`
 says what grows from the stump where a spire was pruned. The pieces are nave, tower, spire, buttress,
-arch, chapel, pinnacle, gargoyle, rose and bell. It starts as a nave with a tower, heavy at the
-tower's end, and a rule is used only where it has room and helps, so keep a rule for the nave. The
-foot of the page lists up to 48 rules, in order, with how often each was used, and the paper grows
-to hold them. A longer book lists its first 47 and then "and N more", though all of them apply.
+arch, chapel, pinnacle, gargoyle, rose and bell.
 
-Any rule with one, two or three pieces after the arrow can grow where there's free space, and its
-pieces fan out if they'd crowd each other. A rule of four or more is accepted, but may never fit. A
-buttress on a buttress rises if sloping down would take it too near the road. A `cut buttress` rule
-needs a buttress that has risen or fanned upward, since no other leaves a stump.
+The building starts as a nave with a tower, heavy at the tower's end. A rule is used only where it
+has room and helps, so keep a rule for the nave. Put one, two or three pieces after the arrow, since
+a longer rule is accepted but may never fit. The foot of the page shows how often each rule was used,
+for a book of up to 48.
 
-To lay out your own street, write a file or start from a seed's fourteen hazards:
+## Laying out your own street
+
+Write a file of hazards, or start from a seed's own fourteen:
 
     tmp/main 9 --print-street > my.street
     echo 'low bridge 31.5' >> my.street
     tmp/main 9 --street my.street --out page.svg
 
 A street has 1 to 20 hazards, one to a line, and `#` starts a comment. Each may be followed by a
-figure, and the seed chooses any that's left out. `low bridge` and `tram wires` take a height from
-3.0 to 999.9 metres, with at most one decimal. A bump takes a whole number of centimetres from 1 to
-100:
+figure, and the seed chooses any that's left out. A bump takes a whole number of centimetres from 1
+to 100, and one that's above its usual range makes more grow.
 
 | Bump           | Usual range, in cm |
 |----------------|--------------------|
@@ -49,25 +60,27 @@ figure, and the seed chooses any that's left out. `low bridge` and `tram wires` 
 | level crossing | 6 to 15            |
 | road hump      | 10 to 25           |
 
-Above its range, the engineer aims for more pieces in proportion: twice as many for a 60 cm pothole
-as for a 30 cm one. The first three bumps each try the next of the first three rules. A journey has
-stone for 1,000 new pieces, counting any that are lost, and the notes say when it's "Out of stone."
+`low bridge` and `tram wires` take a height from 3.0 to 999.9 metres, with at most one decimal. A
+bridge cuts whatever reaches above it, and wires snag only pointed pieces. If that would take the
+nave or topple the building, the convoy goes round instead, and the note says why.
 
-A height that's left out is never below 24.0. However low they are, wires snag only pointed pieces,
-and a bridge cuts what reaches above it. The tower that left the yard is 23.5 m tall, so a bridge at
-23.4 takes it off, and its stump follows the `cut tower` rules. But the nave is never lost, so the
-convoy goes round a bridge below 16.4 m, the tip of the nave's gable, and the note says why.
+NOTES.md has the finer rules of growing, pruning and drawing.
 
-Each piece that grows from a stump on the nave is at least partly in view, and never wholly behind
-the nave or other stonework. Where there's no such place, fewer grow, and the notes count only those.
-Other regrowth may crowd in behind older stonework.
+## Limits that you may meet
 
-Editing a street from some line on leaves the trials before it as they were. A printed street, given
-back with the same seed and rules, gives the same page. `--print-street` can't go with `--notes` or
-`--print-rules`.
+- A journey has stone for 1,000 new pieces, counting any that are lost. The notes say "Out of stone."
+  when it runs short.
+- A crowded book of buttresses on a rough street can take tens of seconds, with no sign of progress.
+  This book takes about 20 seconds, with seed 16 and a street of twenty lines of `cobbles 100`:
 
-It exits with 2 for a mistake in the options, the rules or the street, and 1 if it can't write its
-output.
+      nave -> buttress
+      buttress -> buttress buttress buttress
+      buttress -> bell buttress buttress
+      buttress -> buttress buttress gargoyle
+
+- A rule that hangs a bell or a gargoyle on a low buttress can stall, since those pieces can't rise
+  to clear the road. With `nave -> buttress` and `buttress -> buttress bell`, seeds 1 to 12 arrive
+  with fewer than 10 pieces.
 
 ## What's proved
 
@@ -110,38 +123,48 @@ but the seed's.
 
 ## What's only tested
 
-- What each piece weighs, where that weight acts, and which wheels reach the road, against sums done
-  by hand. Also the offset, height and wheelbase that go into a lean's angle, against a separate
-  calculation from the pieces.
-- The files of rules and streets are read as they're written, and the journey is that of your seed,
-  rules and street.
-- A street's later hazards don't change its earlier trials, and a printed street gives the same
-  page.
+Tests check the following on chosen and generated examples, and nothing proves it for every input.
+
+**Your files.** The rules and the street are read as they're written, and the journey is that of your
+seed, rules and street. The same three give the same page, byte for byte, on one machine, and so does
+a printed street that's given back. A street's later hazards don't change its earlier trials. With no
+street file, each trial meets the hazard of the seed's own street.
+
+**The physics.** Each piece's weight, where that weight acts, and which wheels reach the road all
+match sums done by hand. The offset, height and wheelbase that go into a lean's angle match a separate
+calculation from the pieces, and every bump gives some lean. Casters keep clear of the trailers and
+of each other.
+
+**The growth.** No proof says that anything grows at all, so these are all tests:
+
+- The standard rules grow a thicket, and a pruning comes back bushier while the stone lasts. None of
+  those rules fans its pieces out, and a few seeds are checked to give the buildings they always have.
 - The first three bumps try the first three rules, and a big bump gets more pieces in proportion.
-- Anything grows at all. With the standard rules it's a thicket, and a pruning comes back bushier
-  while the stone lasts.
-- Every rule of up to three pieces can grow on a lone host or stump, with at least a quarter of each
-  piece in view. No standard rule fans out, and a few standard streets are pinned.
-- With `nave -> buttress` and `buttress -> buttress`, seeds 1 to 100 arrive with at least 50 pieces.
-- Each piece from a stump on the nave is partly in view.
 - A wobble goes unanswered only if no rule has a place where it would often fit and help, or the
   stone has run out.
-- Each trial meets the hazard of the seed's own street, and every bump gives some lean.
-- The nave, as it's drawn, fits under exactly those bridges that it's let through.
-- Casters keep clear of the trailers and of each other.
-- Each fact in the notes matches the street and the buildings before and after its trial, and is on
-  the page. So does the count beside each rule.
-- The list of rules is complete up to its limit, in order, on the paper, and overlaps nothing.
-- The large drawing, read back from its SVG, has every standing piece and no lost one. Its centre of
-  gravity, span of wheels, weight and callouts are the building's. Each sketch shows its own trial.
-- Each callout's arrow ends on a part of what it names that's in view, and no arrow crosses its
-  words. A callout is there if its subject is in plain view.
-- In a sketch, only new pieces are red, and new and lost ones contrast with any obstacle behind them.
-- On short and long streets, each sketch stays in its own cell, no line of the notes touches
-  another, and no drawing runs off the paper. A building stays legible under a very high bridge.
+- Every rule of up to three pieces can grow on a lone host or stump, with at least a quarter of each
+  piece in view. Each piece from a stump on the nave is partly in view.
+- With `nave -> buttress` and `buttress -> buttress`, seeds 1 to 100 arrive with at least 50 pieces.
+
+**The words.** Each fact in the notes matches the street and the buildings before and after its trial,
+and is on the page. So does the count beside each rule. The list of rules is complete up to its limit
+and in order, and it stays on the paper and overlaps nothing. No line of the notes touches another.
+
+**The large drawing.** The tests read it back from its SVG.
+
+- It has every standing piece and no lost one. Its centre of gravity, span of wheels and weight are
+  the building's.
+- Each joint is inside both of its pieces, and rolling wheels touch the road. The nave, as it's drawn,
+  fits under exactly those bridges that it's let through.
+- Each gargoyle's colour contrasts with that of the one it sits on.
+- Each callout's arrow ends on a visible part of what it names, and no arrow crosses its words. A
+  callout is there if its subject is in plain view.
+
+**The sketches.** Each shows its own trial.
+
+- On short and long streets, each stays in its own cell, and no drawing runs off the paper.
+- Only new pieces are red, and new and lost ones contrast with any obstacle behind them.
+- A building stays legible under a very high bridge.
 - An obstacle below 24.0 m is sketched and captioned at its true height, and neither it nor the
-  building hides the other. It stays plain however tall the building is, which may then be sketched
-  only to its foot, with a break.
-- In the large drawing, each gargoyle's colour contrasts with that of the one it sits on.
-- As drawn, each joint is inside both of its pieces, and rolling wheels touch the road.
-- The same seed, rules and street give the same page, byte for byte, on one machine.
+  building hides the other. It stays plain however tall the building is, though the building may then
+  be sketched only to its foot, with a break.
