@@ -100,8 +100,8 @@ fn appeal(pieces: [Piece], first: Size) -> F64 {
   total = pieces[first..].sum(piece => {
     from_heart = vec(F64(piece.tip.x) / 1.55, F64(piece.tip.y - 2200)).length()
     wheel = if piece.is_rolling() { 500.0 } else { 0.0 }
-    excess = if pieces[pieces[piece.host].host].kind == :gargoyle { 1800.0 } else { 0.0 }
-    wheel - excess - from_heart * from_heart / 34_000.0
+    swarming = if pieces[pieces[piece.host].host].kind == :gargoyle { 1800.0 } else { 0.0 }
+    wheel - swarming - from_heart * from_heart / 34_000.0
   })
 
   total / F64(pieces.size - first)
@@ -154,13 +154,7 @@ fn Proposal.is_hidden(self) -> Bool {
 // Tries some of the buds, and grows the best that's acceptable, of those that there's stone for.
 fn Growth.sprout_one(edit self, rules: [Rule], choices: [Bud], aim: Aim, edit rng: Rng) -> Outcome {
   proved require all_apply(choices, @building.pieces, rules)
-  claim if result != :grew { self == old self }
-  claim if result == :out_of_stone { lacks_stone(@building.pieces.size, rules) }
-  claim @is_out_of_stone == old @is_out_of_stone and @keeps_to_stone(old @building)
-  claim if result == :grew {
-    is_step(old self, self, choices, rules)
-      and aim.is_served((old @building).pieces, @building.pieces)
-  }
+  claim result.is_true_of(old self, self, choices, rules, aim)
 
   if not choices.is_empty() and not choices.any(bud => has_stone_for(@building, rules[bud.rule])) {
     return :out_of_stone
@@ -204,13 +198,7 @@ fn Growth.sprout_one(edit self, rules: [Rule], choices: [Bud], aim: Aim, edit rn
 // It has its own random numbers, so what it finds depends only on the building and the rules.
 fn Growth.sprout_anywhere(edit self, rules: [Rule], choices: [Bud], aim: Aim) -> Outcome {
   proved require all_apply(choices, @building.pieces, rules)
-  claim if result != :grew { self == old self }
-  claim if result == :out_of_stone { lacks_stone(@building.pieces.size, rules) }
-  claim @is_out_of_stone == old @is_out_of_stone and @keeps_to_stone(old @building)
-  claim if result == :grew {
-    is_step(old self, self, choices, rules)
-      and aim.is_served((old @building).pieces, @building.pieces)
-  }
+  claim result.is_true_of(old self, self, choices, rules, aim)
 
   var rng = random.new(1), failure = Outcome.found_nothing
   for bud in choices {
@@ -338,6 +326,27 @@ pub fn answer_pruning(
   }
 
   growth
+}
+
+// An attempt to sprout from these buds adds one sprouting that serves the aim, or changes nothing.
+// It keeps to the stone, and blames it only when it's short.
+spec fn Outcome.is_true_of(
+  self,
+  before: Growth,
+  after: Growth,
+  choices: [Bud],
+  rules: [Rule],
+  aim: Aim,
+) -> Bool {
+  after.is_out_of_stone == before.is_out_of_stone
+    and after.keeps_to_stone(before.building)
+    and (if self == :out_of_stone { lacks_stone(after.building.pieces.size, rules) })
+    and if self == :grew {
+      is_step(before, after, choices, rules)
+        and aim.is_served(before.building.pieces, after.building.pieces)
+    } else {
+      after == before
+    }
 }
 
 // What the growth is an answer to.
