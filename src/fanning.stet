@@ -3,9 +3,9 @@
 import random
 import ./cathedral { Cathedral }
 import ./growth { least_room }
-import ./piece { Kind, Point, Shoot }
+import ./piece { Kind, Point, Shoot, Site }
 import ./rules { Rule }
-import ./shoots { Layout, Site }
+import ./shoots { Layout }
 
 const most_pieces = 3  // A longer rule may never fit.
 const tries = 100

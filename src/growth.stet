@@ -3,9 +3,9 @@ part proofs/growth
 
 import random { Rng }
 import ./cathedral { Cathedral, excess, spread }
-import ./piece { Piece, Side }
+import ./piece { Piece, Side, Site }
 import ./rules { Rule }
-import ./shoots { Layout, Site }
+import ./shoots { Layout }
 import ./sight
 import ./vec { vec }
 
@@ -28,12 +28,22 @@ pub data Growth {
   is_out_of_stone: Bool = false,  // Want of stone stopped the growth, or cut it short.
 }
 
-type Outcome = grew | found_nothing | found_only_hidden | out_of_stone
+type Outcome =
+  | grew
+  | found_no_room
+  | refused  // Some shapes had room, but the aim accepted none of them.
+  | out_of_stone
 
 data Proposal { building: Cathedral, sprouting: Sprouting, score: F64 }
 
 // A place and a rule that applies there.
-data Bud { site: Site, rule: Size, layout: Layout, least_room: F64 = least_room }
+data Bud {
+  site: Site,
+  rule: Size,
+  layout: Layout,
+  least_room: F64 = least_room,
+  is_stretched: Bool = false,
+}
 
 // Lost pieces stay in the building's list, so they count too.
 fn has_stone_for(building: Cathedral, rule: Rule) -> Bool {
@@ -61,11 +71,12 @@ fn overdoes(after: Cathedral, low_side: Side, zeal: Int) -> Bool {
 // What a sprouting is for. With no zeal, a correction may go as far past level as it likes.
 type Aim = regrow | correct(low_side: Side, zeal: Int?)
 
-fn Aim.accepts(self, before: Cathedral, after: Cathedral) -> Bool {
-  claim if result { @is_served(before.pieces, after.pieces) }
+fn Aim.accepts(self, before: Cathedral, proposal: Proposal) -> Bool {
+  claim if result { @is_served(before.pieces, proposal.building.pieces) }
 
+  Proposal { building: after, sprouting, .. } = proposal
   match self {
-    :regrow => true
+    :regrow => sight.allows(sprouting.site, after.pieces, sprouting.first)
     :correct(low_side, none) => corrects(before, after, low_side)
     :correct(low_side, some(zeal)) =>
       corrects(before, after, low_side) and not overdoes(after, low_side, zeal)
@@ -116,7 +127,8 @@ fn propose(building: Cathedral, rules: [Rule], bud: Bud, edit rng: Rng) -> Propo
       and proposal.sprouting.rule == bud.rule
   }
 
-  designed = try shoots.design(building, bud.site, rules[bud.rule].shoots, bud.layout, edit rng)
+  kinds = rules[bud.rule].shoots
+  designed = try shoots.design(building, bud.site, kinds, bud.layout, edit rng, bud.is_stretched)
   grown = try building.with_shoots(bud.site.host, designed)
   first = building.pieces.size
   var room = ample_room
@@ -140,17 +152,6 @@ fn propose(building: Cathedral, rules: [Rule], bud: Bud, edit rng: Rng) -> Propo
   }
 }
 
-// A stump on the nave is sunk in its roof, where whole pieces could grow and never be seen.
-fn Proposal.is_hidden(self) -> Bool {
-  Sprouting { site, first, .. } = @sprouting
-  if site.stump is none or site.host != 0 { return false }
-  for number in first..@building.pieces.size {
-    if not sight.is_in_view(@building.pieces[number], @building.pieces[..number]) { return true }
-  }
-
-  false
-}
-
 // Tries some of the buds, and grows the best that's acceptable, of those that there's stone for.
 fn Growth.sprout_one(edit self, rules: [Rule], choices: [Bud], aim: Aim, edit rng: Rng) -> Outcome {
   proved require all_apply(choices, @building.pieces, rules)
@@ -160,7 +161,7 @@ fn Growth.sprout_one(edit self, rules: [Rule], choices: [Bud], aim: Aim, edit rn
     return :out_of_stone
   }
 
-  var failure = Outcome.found_nothing
+  var failure = Outcome.found_no_room
   for _ in 0..patience {
     var best: Proposal? = none
     for _ in 0..proposals_per_choice {
@@ -171,12 +172,11 @@ fn Growth.sprout_one(edit self, rules: [Rule], choices: [Bud], aim: Aim, edit rn
           and kept.building.pieces.size <= 1002
       }
 
-      bud = rng.choice(choices) else return :found_nothing
+      bud = rng.choice(choices) else return :found_no_room
       proposal = propose(@building, rules, bud, edit rng) else continue
-      is_best = best is not some(rival) or proposal.score > rival.score
-      if not (is_best and aim.accepts(@building, proposal.building)) { continue }
-      if proposal.is_hidden() {
-        if failure == :found_nothing { failure = :found_only_hidden }
+      if best is some(rival) and proposal.score <= rival.score { continue }
+      if not aim.accepts(@building, proposal) {
+        if failure == :found_no_room { failure = :refused }
       } else if has_stone_for(@building, rules[bud.rule]) {
         best = proposal
       } else {
@@ -200,14 +200,14 @@ fn Growth.sprout_anywhere(edit self, rules: [Rule], choices: [Bud], aim: Aim) ->
   proved require all_apply(choices, @building.pieces, rules)
   claim result.is_true_of(old self, self, choices, rules, aim)
 
-  var rng = random.new(1), failure = Outcome.found_nothing
+  var rng = random.new(1), failure = Outcome.found_no_room
   for bud in choices {
     is_repeated_line = rules.find(rules[bud.rule]) != bud.rule
     if is_repeated_line { continue }
     match @sprout_one(rules, [bud], aim, edit rng) {
       :grew => return :grew
       :out_of_stone => failure = :out_of_stone
-      :found_nothing | :found_only_hidden => {}
+      :found_no_room | :refused => {}
     }
   }
 
@@ -314,8 +314,14 @@ pub fn answer_pruning(
     var outcome = growth.sprout_one(rules, crowded, :regrow, edit rng)
 
     // Before the notes say that nothing grew back, the shoots stretch out into view.
-    if outcome == :found_only_hidden and growth.sproutings.is_empty() {
-      stretched = again.map(bud => Bud { ..bud, layout: :stretched, least_room: -F64.infinity() })
+    if outcome == :refused and growth.sproutings.is_empty() {
+      stretched = again.map(bud => Bud {
+        ..bud,
+        layout: :usual,
+        is_stretched: true,
+        least_room: -F64.infinity(),
+      })
+
       prove every bud in stretched { is_regrowth(bud.site, lost, building.pieces.size) }
       outcome = growth.sprout_anywhere(rules, stretched, :regrow)
       prove growth.comes_from(building, rules, :pruning(lost))

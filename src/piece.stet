@@ -36,6 +36,9 @@ pub const gable_height = 1640
 // A piece's size, in percent of its kind's full size.
 pub type Scale = Int where 1 <= it <= 200
 
+// Where shoots may grow: on a standing piece, or from the stump that a lost one left on it.
+pub data Site { host: Size, stump: Size? = none }
+
 // A piece that's been designed, but not yet joined to anything.
 pub data Shoot {
   kind: Kind,

@@ -2,7 +2,7 @@
 // they're built.
 import random { Rng }
 import ./cathedral { Cathedral }
-import ./piece { Kind, Percent, Piece, Point, Shoot, Side }
+import ./piece { Kind, Percent, Piece, Point, Shoot, Side, Site }
 import ./sight
 import ./vec { Vec, vec }
 
@@ -12,21 +12,19 @@ const longest_leg = 4800
 const wheel_spacing = 330
 const widest_swing = 180  // in degrees
 
-// Where shoots may grow: on a standing piece, or from the stump that a lost one left on it.
-pub data Site { host: Size, stump: Size? = none }
-
-// Whether a rule's pieces keep the usual bearings of their kinds, swing apart to make room, or keep
-// their bearings and lengthen until they're in view.
-pub type Layout = usual | fanned | stretched
+// Whether a rule's pieces keep the usual bearings of their kinds, or swing apart to make room.
+pub type Layout = usual | fanned
 
 // Returns one shoot of each kind, or none if one of them has no room. They go on alternate sides,
-// except that buttresses sometimes double up, as real ones do.
+// except that buttresses sometimes double up, as real ones do. If `is_stretched`, each is
+// lengthened until it's in view.
 pub fn design(
   building: Cathedral,
   site: Site,
   kinds: [Kind],
   layout: Layout,
   edit rng: Rng,
+  is_stretched: Bool = false,
 ) -> List<Shoot>? {
   claim if result is some(designed) {
     designed.size == kinds.size and every index, shoot in designed {
@@ -45,13 +43,13 @@ pub fn design(
     invariant shoots.size == at
 
     stump = site.stump.map(number => building.pieces[number])
-    shoot = match layout {
+    var shoot = match layout {
       :usual => usual_shape(building, site.host, stump, kind, side, edit rng)
       :fanned => try fanned_shape(building, site.host, stump, kind, side, siblings, edit rng)
-      :stretched => {
-        usual = usual_shape(building, site.host, stump, kind, side, edit rng)
-        stretched(usual, building, site.host, siblings)
-      }
+    }
+
+    if is_stretched {
+      shoot = sight.stretched(shoot, site, building.pieces, siblings)
     }
 
     piece = host.bear(site.host, shoot)
@@ -117,19 +115,6 @@ fn fanned_shape(
   }
 
   none
-}
-
-// Lengthens a shoot until it comes out from behind the older pieces, as in the end it must.
-fn stretched(shoot: Shoot, building: Cathedral, host_number: Size, siblings: [Piece]) -> Shoot {
-  claim result.kind == shoot.kind and result.along == shoot.along
-
-  (host, older) = (building.pieces[host_number], building.pieces + siblings)
-  var reach = shoot.reach
-  while not sight.is_in_view(host.bear(host_number, Shoot { ..shoot, reach }), older) {
-    reach = Point { x: reach.x * 5 / 4, y: reach.y * 5 / 4 }
-  }
-
-  Shoot { ..shoot, reach }
 }
 
 // The piece may be up to `swing` degrees off its usual bearing.

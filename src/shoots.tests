@@ -18,8 +18,9 @@ test "a pair grows one to each side, where its host has solid stone" (seed: Int)
 
 test "a thousand spires don't fit on one tower" (seed: Int) {
   var rng = random.new(seed)
-  (spires, layout) = (List.filled(1000, Kind.spire), each(Layout.all))
-  expect design(Cathedral.new(), Site { host: 1 }, spires, layout, edit rng) is none
+  (layout, is_stretched) = each((Layout.usual, false), (Layout.fanned, false), (Layout.usual, true))
+  spires = List.filled(1000, Kind.spire)
+  expect design(Cathedral.new(), Site { host: 1 }, spires, layout, edit rng, is_stretched) is none
 }
 
 test "a piece has no room where another already is" {

@@ -1,7 +1,9 @@
-// Judges whether a piece can be seen. Every older piece is drawn in front of it, and no newer one.
+// A stump on the nave is sunk in its roof, where whole pieces could grow and never be seen. So what
+// grows there has to be in view: `allows` is that rule, and `stretched` is a way to meet it. Every
+// older piece is drawn in front of a new one.
 import ./ink { Shape }
 import ./masonry
-import ./piece { Kind, Piece }
+import ./piece { Kind, Piece, Point, Shoot, Site }
 import ./vec { Bounds, Vec, vec }
 
 const spacing = 25.0  // between the points that are looked at, in centimetres
@@ -32,7 +34,7 @@ fn hides(patches: [Patch], point: Vec) -> Bool {
 
 // Whether enough of the piece shows from behind these older ones, even in a sketch, which leaves
 // out what's fine. A bell's timber bracket doesn't count, since it isn't a bell.
-pub fn is_in_view(piece: Piece, older: [Piece]) -> Bool {
+fn is_in_view(piece: Piece, older: [Piece]) -> Bool {
   own = masonry.shapes(piece, 0).filter(shape => not shape.is_fine and shape.fill != :timber)
   area = ink.extent(own)
   in_front = patches_in(area, older)
@@ -50,4 +52,28 @@ pub fn is_in_view(piece: Piece, older: [Piece]) -> Bool {
   }
 
   false
+}
+
+// Whether the pieces numbered from `first`, which have just grown at this site, show as they must.
+pub fn allows(site: Site, pieces: [Piece], first: Size) -> Bool {
+  is_stump_on_nave = site.stump is not none and pieces[site.host].kind == :nave
+  if not is_stump_on_nave { return true }
+  for number in first..pieces.size {
+    if not is_in_view(pieces[number], pieces[..number]) { return false }
+  }
+
+  true
+}
+
+// Lengthens a shoot until it comes out from behind the older pieces, as in the end it must.
+pub fn stretched(shoot: Shoot, site: Site, pieces: [Piece], siblings: [Piece]) -> Shoot {
+  claim result.kind == shoot.kind and result.along == shoot.along
+
+  (host, older) = (pieces[site.host], pieces + siblings)
+  var reach = shoot.reach
+  while not is_in_view(host.bear(site.host, Shoot { ..shoot, reach }), older) {
+    reach = Point { x: reach.x * 5 / 4, y: reach.y * 5 / 4 }
+  }
+
+  Shoot { ..shoot, reach }
 }
