@@ -277,6 +277,44 @@ fn stump_buds(building: Cathedral, rules: [Rule], layouts: [Layout], stump: Size
   found
 }
 
+// The ways to get more regrowth once each stump has had its turn, from the gentlest.
+type Resort =
+  | roomy      // The new shoots sprout where there's room.
+  | crowded    // The stumps sprout again too, and all push through whatever is in their way.
+  | stretched  // The stumps' shoots also lengthen until they're in view.
+
+// What to try next, if anything. Stretching looks odd, so it's kept for when the notes would say
+// that nothing grew back, and only because every shape was hidden.
+table next_resort(tried: Resort, outcome: Outcome, has_regrown: Bool) -> Resort? {
+  _        | :grew    | _     => :roomy
+  :roomy   | _        | _     => :crowded
+  :crowded | :refused | false => :stretched
+  _        | _        | _     => none
+}
+
+// The buds that it tries, where `cut` is what the pruning left and `grown` has the regrowth so far.
+fn Resort.choices(
+  self,
+  cut: Cathedral,
+  grown: Cathedral,
+  rules: [Rule],
+  layouts: [Layout],
+  lost: [Size],
+) -> List<Bud> {
+  proved require are_lost(lost, cut.pieces) and cut.pieces.is_prefix_of(grown.pieces)
+  claim all_apply(result, grown.pieces, rules)
+  claim every bud in result { is_regrowth(bud.site, lost, cut.pieces.size) }
+
+  on_shoots = buds(grown, rules, layouts, cut.pieces.size)
+  if self == :roomy { return on_shoots }
+
+  on_stumps = lost.flat_map(stump => stump_buds(cut, rules, layouts, stump))
+  crowded = (on_shoots + on_stumps).map(bud => Bud { ..bud, least_room: -F64.infinity() })
+  if self == :crowded { return crowded }
+
+  crowded.map(bud => Bud { ..bud, layout: :usual, is_stretched: true })
+}
+
 // Regrows a building that has just lost these pieces. First each stump sprouts, and then the new
 // shoots do, until there are `wanted` new pieces, nothing more will fit, or the stone runs out.
 pub fn answer_pruning(
@@ -287,10 +325,7 @@ pub fn answer_pruning(
   wanted: Int,
   edit rng: Rng,
 ) -> Growth {
-  proved require every stump in lost {
-    stump < building.pieces.size and building.pieces[stump].is_lost
-  }
-
+  proved require are_lost(lost, building.pieces)
   claim result.comes_from(building, rules, :pruning(lost))
   claim result.keeps_to_stone(building) and result.blames_stone_fairly(rules)
 
@@ -301,37 +336,28 @@ pub fn answer_pruning(
     if outcome == :out_of_stone { growth.is_out_of_stone = true }
   }
 
+  var resort = Resort.roomy
   while growth.building.pieces.size < building.pieces.size + wanted {
     invariant growth.comes_from(building, rules, :pruning(lost))
     invariant building.pieces.is_prefix_of(growth.building.pieces)
 
-    choices = buds(growth.building, rules, layouts, building.pieces.size)
-    if growth.sprout_one(rules, choices, :regrow, edit rng) == :grew { continue }
-
-    // The stumps sprout again, and the shoots push through whatever is in their way.
-    again = lost.flat_map(stump => stump_buds(building, rules, layouts, stump))
-    crowded = (choices + again).map(bud => Bud { ..bud, least_room: -F64.infinity() })
-    var outcome = growth.sprout_one(rules, crowded, :regrow, edit rng)
-
-    // Before the notes say that nothing grew back, the shoots stretch out into view.
-    if outcome == :refused and growth.sproutings.is_empty() {
-      stretched = again.map(bud => Bud {
-        ..bud,
-        layout: :usual,
-        is_stretched: true,
-        least_room: -F64.infinity(),
-      })
-
-      prove every bud in stretched { is_regrowth(bud.site, lost, building.pieces.size) }
-      outcome = growth.sprout_anywhere(rules, stretched, :regrow)
-      prove growth.comes_from(building, rules, :pruning(lost))
+    choices = resort.choices(building, growth.building, rules, layouts, lost)
+    outcome = match resort {
+      :roomy | :crowded => growth.sprout_one(rules, choices, :regrow, edit rng)
+      :stretched => growth.sprout_anywhere(rules, choices, :regrow)
     }
 
-    if outcome == :out_of_stone { growth.is_out_of_stone = true }
-    if outcome != :grew { break }
+    resort = next_resort(resort, outcome, not growth.sproutings.is_empty()) else {
+      if outcome == :out_of_stone { growth.is_out_of_stone = true }
+      break
+    }
   }
 
   growth
+}
+
+spec fn are_lost(numbers: [Size], pieces: [Piece]) -> Bool {
+  every number in numbers { number < pieces.size and pieces[number].is_lost }
 }
 
 // An attempt to sprout from these buds adds one sprouting that serves the aim, or changes nothing.
