@@ -1,7 +1,8 @@
 // The large drawing of the finished building, with the engineer's marks on it.
+import ./arrow
 import ./cathedral { Cathedral }
 import ./handwriting { Hand, write }
-import ./ink { Shape, Sheet, View, circle, curve, line, solid }
+import ./ink { Shape, Sheet, View, circle, line, solid }
 import ./masonry
 import ./notes
 import ./piece { Piece, Side }
@@ -9,7 +10,6 @@ import ./scenery
 import ./vec { Bounds, Vec, bounds, vec }
 
 const largest_scale = 0.3
-const arrowhead = 13.0  // its length
 
 // A point in the street that's on piece number `piece`.
 data Target { piece: Size, at: Vec }
@@ -77,37 +77,11 @@ fn empty_places(area: Bounds, taken: [Bounds], size: Vec) -> List<Bounds> {
   places
 }
 
-fn bend(from: Vec, to: Vec) -> Vec {
-  from.toward(to, 0.5).plus(to.minus(from).turned(90.0).times(0.18))
-}
-
-// Boxes that together cover an arrow.
-pub fn track(from: Vec, to: Vec) -> List<Bounds> {
-  shaft = curve(from, bend(from, to), to)
-  List.filled_by(shaft.size - 1, index => Bounds.around(shaft[index..index + 2]))
-    + [Bounds.around([to]).grown(arrowhead)]
-}
-
-// Whether an arrow's shaft enters the box. This is slower than `track`, but has no slack.
-pub fn crosses(from: Vec, to: Vec, box: Bounds) -> Bool {
-  curve(from, bend(from, to), to, 500).any(point => box.has(point))
-}
-
-pub fn arrow(edit sheet: Sheet, from: Vec, to: Vec) {
-  control = bend(from, to)
-  back = control.minus(to).times(arrowhead / control.minus(to).length())
-  sheet.stroke(line(curve(from, control, to)).inked(:red_ink, 1.8))
-  sheet.stroke(
-    line([to.plus(back.turned(25.0)), to, to.plus(back.turned(-25.0))]).inked(:red_ink, 1.8)
-  )
-}
-
 // Of these places, the nearest to `tip` whose arrow would cross no label. It has to be far enough
 // off for the arrow's head to clear its own.
 fn best_place(places: [Bounds], labels: [Bounds], tip: Vec) -> Bounds? {
   places.sorted_by(place => place.nearest(tip).minus(tip).length()).first_where(place => {
-    not place.grown(arrowhead).has(tip)
-      and not track(place.nearest(tip), tip).any(part => labels.any(label => label.overlaps(part)))
+    not place.grown(arrow.head_length).has(tip) and not arrow.meets(place.nearest(tip), tip, labels)
   })
 }
 
@@ -162,9 +136,9 @@ fn draw_callouts(
     size = vec(hand.width(text) + 10.0, 50.0)
     (words, tip) = scene.find_room(size, targets, view, area) else continue
     write(edit sheet, text, words.low.plus(vec(5.0, 35.0)), hand)
-    arrow(edit sheet, words.nearest(tip), tip)
+    arrow.draw(edit sheet, words.nearest(tip), tip)
     scene.labels.push(words.grown(5.0))
-    scene.arrows += track(words.nearest(tip), tip)
+    scene.arrows += arrow.track(words.nearest(tip), tip)
   }
 }
 

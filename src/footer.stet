@@ -1,5 +1,5 @@
 // What's under the road: the rules, with how often each was used, and a close-up of the bishop.
-import ./figure
+import ./arrow
 import ./handwriting { Hand, write }
 import ./ink { Sheet, View, circle, line, solid }
 import ./journey { Trial }
@@ -76,6 +76,6 @@ pub fn draw_bishop(edit sheet: Sheet, building: View, centre: Vec, words: [Bound
 
   hem = building.place(masonry.bishops_feet.plus(vec(75.0, 60.0)))
   nearest = centre.toward(hem, 102.0 / hem.minus(centre).length())
-  is_blocked = words.any(box => figure.crosses(nearest, hem, box))
-  figure.arrow(edit sheet, if is_blocked { centre.minus(vec(0.0, 102.0)) } else { nearest }, hem)
+  is_blocked = words.any(box => arrow.crosses(nearest, hem, box))
+  arrow.draw(edit sheet, if is_blocked { centre.minus(vec(0.0, 102.0)) } else { nearest }, hem)
 }

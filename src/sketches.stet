@@ -1,7 +1,7 @@
 // The small inked trials. Each shows the building as the hazard left it, with what sprouted in red
 // and what was cut off in pencil.
+import ./arrow
 import ./cathedral { Obstacle }
-import ./figure
 import ./handwriting { Hand, write }
 import ./ink { Colour, Shape, Sheet, View, circle, solid }
 import ./journey { Trial, Wobble }
@@ -210,14 +210,14 @@ pub fn draw(
     down = from.plus(vec(-75.0, 125.0))
     to = if index + 1 < trials.size {
       from.plus(vec(30.0, 0.0))
-    } else if figure.track(from, down).any(part => below.any(box => box.overlaps(part))) {
+    } else if arrow.meets(from, down, below) {
       from.plus(vec(-15.0, 48.0))
     } else {
       down
     }
 
-    figure.arrow(edit sheet, from, to)
-    arrows += figure.track(from, to)
+    arrow.draw(edit sheet, from, to)
+    arrows += arrow.track(from, to)
   }
 
   arrows
