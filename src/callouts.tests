@@ -1,17 +1,15 @@
-// These tests read the callouts back from a whole page, and judge them by what a reader would see.
+// Most of these tests read the callouts back from the SVG, and judge what a reader would see.
 import random
 import ./books
 import ./figure
-import ./ink { Colour, Sheet, View }
+import ./ink { Colour }
 import ./journey
-import ./masonry
 import ./page
 import ./physics
-import ./piece { Kind, Piece }
-import ./reading { arrows_in, crosses, extent_of_words, is_inside, marks_in, on_page }
+import ./piece { Kind }
+import ./reading { arrows_in, crosses, extent_of_words, is_at, is_inside, marks_in, on_page }
 import ./rules { Rule }
 import ./street { Street }
-import ./vec { Bounds, Vec, vec }
 
 table Subject | words: Str {
   gargoyle    | "gargoyle's gargoyle"
@@ -95,7 +93,7 @@ fn check_callouts(seed: Int, book: [Rule], hazards: Street? = none) -> Int {
     (tail, tip) = (arrows[next][0], arrows[next][8])
     expect words.nearest(tail).minus(tail).length() < 30.0
     expect subject.shows_at(building.pieces, patches, tip)
-    expect not arrows.any(arrow => crosses(arrow, words))
+    expect not arrows.any(shaft => crosses(shaft, words))
     next += 1
   }
 
@@ -119,4 +117,58 @@ test "so it is with edited rules" (seed: Int, first: Kind, edits: books.Edits) {
 test "so it is on a short street and a long one" {
   set_time_limit(120s)
   _ = check_callouts(each(1, 2), rules.standard(), books.gentle_street(each(1, 8, 20)))
+}
+
+fn is_what_it_says(pieces: [Piece], text: Str, target: Target) -> Bool {
+  piece = pieces[target.piece]
+  shapes = masonry.shapes(piece, 0).filter(shape => shape.fill != :bare)
+  is_on_it = shapes.any(shape => is_inside(shape.points, target.at))
+  foot = F64(piece.tip.y - piece.leg)
+  not piece.is_lost and is_on_it and match text {
+    "gargoyle's gargoyle" => piece.kind == :gargoyle and pieces[piece.host].kind == :gargoyle
+    "Our Lady of the Overhang" => piece.kind == :chapel
+    "wheel (aspirational)" => piece.kind == :buttress and foot > 0.0 and target.at.y == foot + 50.0
+    else => false
+  }
+}
+
+test "each callout's arrow is aimed at what it names" {
+  figure.Drawing { pieces, view, marks, labels } = figure.each_drawing()
+  arrows = marks.filter(mark => mark.is_in(:bare, :red_ink) and mark.corners.size == 9)
+  expect labels[1..labels.size - 2].map(label => label.0)
+    == callouts_for(pieces).map(callout => callout.text)
+  expect arrows.size == labels.size - 3
+  for index, Callout { text, targets } in callouts_for(pieces) {
+    expect targets.all(target => is_what_it_says(pieces, text, target))
+    expect targets.any(target => is_at(arrows[index].corners[8], on_page(view, target.at)))
+  }
+}
+
+test "a callout points only at something that's there" {
+  expect callouts_for(Cathedral.new().pieces).is_empty()
+
+  pieces = journey.tow(1, rules.standard())[13].after.pieces
+  [gargoyle, wheel, chapel] = callouts_for(pieces).map(callout => callout.targets[0].at)
+    else panic("this building has all three")
+  standing = pieces.filter(piece => not piece.is_lost)
+  expect standing.any(
+    p => Vec.of(p.centre()) == gargoyle and p.kind == :gargoyle and pieces[p.host].kind == :gargoyle
+  )
+  expect standing.any(p => Vec.of(p.centre()) == chapel and p.kind == :chapel)
+  expect wheel.y > 500.0
+}
+
+test "a label goes in an empty place, or is left out" {
+  (area, size) = (bounds(0.0, 0.0, 600.0, 150.0), vec(100.0, 50.0))
+  places = empty_places(area, [bounds(0.0, 0.0, 295.0, 150.0)], size)
+  expect best_place(places, [], vec(10.0, 10.0)) == bounds(300.0, 0.0, 100.0, 50.0)
+  expect empty_places(area, [area], size).is_empty()
+}
+
+test "a label goes further off if its arrow would cross another" {
+  (above, beside) = (bounds(0.0, 0.0, 200.0, 90.0), bounds(700.0, 300.0, 200.0, 90.0))
+  (other, tip) = (bounds(0.0, 100.0, 200.0, 90.0), vec(100.0, 300.0))
+  expect best_place([above, beside], [], tip) == above
+  expect best_place([above, beside], [other], tip) == beside
+  expect best_place([above], [other], tip) is none
 }

@@ -2,15 +2,16 @@ import random
 import ./books
 import ./journey
 import ./physics
+import ./piece { Piece }
 import ./reading { Mark, is_at, labels_in, marks_in, on_page }
 import ./rules
 
 const frame = Bounds { low: Vec { x: 150.0, y: 590.0 }, high: Vec { x: 1730.0, y: 1780.0 } }
 
-data Drawing { pieces: List<Piece>, view: View, marks: List<Mark>, labels: List<(Text, Vec)> }
+pub data Drawing { pieces: List<Piece>, view: View, marks: List<Mark>, labels: List<(Text, Vec)> }
 
 // The test that calls this runs on two thickets, a building with no casters, and the bare one.
-fn each_drawing() -> Drawing {
+pub fn each_drawing() -> Drawing {
   (seed, book) = each(
     (1, rules.standard()),
     (9, rules.standard()),
@@ -85,58 +86,4 @@ test "the label gives the true weight and wheelbase, and west is on the left" {
 
   [west, east] = labels.last_items(2) else panic("there are two")
   expect west.0 == "W" and west.1.x < frame.low.x and east.0 == "E" and east.1.x > frame.high.x
-}
-
-fn is_what_it_says(pieces: [Piece], text: Str, target: Target) -> Bool {
-  piece = pieces[target.piece]
-  shapes = masonry.shapes(piece, 0).filter(shape => shape.fill != :bare)
-  is_on_it = shapes.any(shape => reading.is_inside(shape.points, target.at))
-  foot = F64(piece.tip.y - piece.leg)
-  not piece.is_lost and is_on_it and match text {
-    "gargoyle's gargoyle" => piece.kind == :gargoyle and pieces[piece.host].kind == :gargoyle
-    "Our Lady of the Overhang" => piece.kind == :chapel
-    "wheel (aspirational)" => piece.kind == :buttress and foot > 0.0 and target.at.y == foot + 50.0
-    else => false
-  }
-}
-
-test "each callout's arrow is aimed at what it names" {
-  Drawing { pieces, view, marks, labels } = each_drawing()
-  arrows = marks.filter(mark => mark.is_in(:bare, :red_ink) and mark.corners.size == 9)
-  expect labels[1..labels.size - 2].map(label => label.0)
-    == callouts(pieces).map(callout => callout.text)
-  expect arrows.size == labels.size - 3
-  for index, Callout { text, targets } in callouts(pieces) {
-    expect targets.all(target => is_what_it_says(pieces, text, target))
-    expect targets.any(target => is_at(arrows[index].corners[8], on_page(view, target.at)))
-  }
-}
-
-test "a callout points only at something that's there" {
-  expect callouts(Cathedral.new().pieces).is_empty()
-
-  pieces = journey.tow(1, rules.standard())[13].after.pieces
-  [gargoyle, wheel, chapel] =
-    callouts(pieces).map(callout => callout.targets[0].at) else panic("this building has all three")
-  standing = pieces.filter(piece => not piece.is_lost)
-  expect standing.any(
-    p => Vec.of(p.centre()) == gargoyle and p.kind == :gargoyle and pieces[p.host].kind == :gargoyle
-  )
-  expect standing.any(p => Vec.of(p.centre()) == chapel and p.kind == :chapel)
-  expect wheel.y > 500.0
-}
-
-test "a label goes in an empty place, or is left out" {
-  (area, size) = (bounds(0.0, 0.0, 600.0, 150.0), vec(100.0, 50.0))
-  places = empty_places(area, [bounds(0.0, 0.0, 295.0, 150.0)], size)
-  expect best_place(places, [], vec(10.0, 10.0)) == bounds(300.0, 0.0, 100.0, 50.0)
-  expect empty_places(area, [area], size).is_empty()
-}
-
-test "a label goes further off if its arrow would cross another" {
-  (above, beside) = (bounds(0.0, 0.0, 200.0, 90.0), bounds(700.0, 300.0, 200.0, 90.0))
-  (other, tip) = (bounds(0.0, 100.0, 200.0, 90.0), vec(100.0, 300.0))
-  expect best_place([above, beside], [], tip) == above
-  expect best_place([above, beside], [other], tip) == beside
-  expect best_place([above], [other], tip) is none
 }
