@@ -73,11 +73,7 @@ pub fn footprint(building: Cathedral, area: Bounds) -> List<Bounds> {
 pub fn draw(edit sheet: Sheet, building: Cathedral, area: Bounds, marks: [Bounds] = []) -> View {
   shapes = convoy(building)
   view = view_of(shapes, area)
-  west = (area.low.x - view.origin.x) / view.scale
-  sheet.draw(
-    view,
-    scenery.road(west, west + area.size().x / view.scale, 16.0 / view.scale) + shapes,
-  )
+  sheet.draw(view, scenery.road(view, area, 16.0) + shapes)
   centre_mark = draw_plumb_line(edit sheet, building, view)
   above_tractor = Bounds { ..area, high: area.high.minus(vec(0.0, 800.0 * view.scale)) }
   callouts.draw(edit sheet, building, view, above_tractor, marks + [centre_mark])

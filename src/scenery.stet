@@ -1,11 +1,14 @@
 // The street and what's on it, in centimetres.
 import ./cathedral { Overhead }
-import ./ink { Shape, box, circle, curve, line, solid, wash }
+import ./ink { Shape, View, box, circle, curve, line, solid, wash }
 import ./street { Bump }
-import ./vec { Vec, vec }
+import ./vec { Bounds, Vec, vec }
 
-// The road's surface, with the ground hatched below it.
-pub fn road(west: F64, east: F64, spacing: F64) -> List<Shape> {
+// The road's surface, right across this area of the page, with the ground hatched below it. The
+// strokes are `hatching` apart on the page, whatever the view's scale.
+pub fn road(view: View, area: Bounds, hatching: F64) -> List<Shape> {
+  west = (area.low.x - view.origin.x) / view.scale
+  (east, spacing) = (west + area.size().x / view.scale, hatching / view.scale)
   var shapes: List<Shape> = [line([vec(west, 0.0), vec(east, 0.0)]).inked(:ink, 1.7)]
   var x = west + spacing
   while x < east {
@@ -53,39 +56,30 @@ pub fn overhead(kind: Overhead, west: F64, east: F64, y: F64) -> List<Shape> {
   shapes + [solid(:paper, box(west, y, east, y + unit * 1.6))]
 }
 
-// The draughtsman's mark for a length left out, across both of an obstacle's supports at height
-// `y`.
+// The draughtsman's mark for a length left out is two of these, one above the other. It's a level
+// line with a kink in the middle, and its corners are this many units east of `origin`.
+fn zigzag(origin: Vec, unit: F64, corners: [F64; 6], kink: F64) -> List<Vec> {
+  heights = [0.0, 0.0, kink, -kink, 0.0, 0.0]
+  List.filled_by(corners.size, at => origin.plus(vec(corners[at], heights[at]).times(unit)))
+}
+
+// A break in both of an obstacle's supports, at height `y`.
 pub fn breaks(west: F64, east: F64, y: F64) -> List<Shape> {
   unit = (east - west) / 24.0
-  zigzag = [
-    vec(-0.5, 0.0),
-    vec(0.2, 0.0),
-    vec(0.4, 0.4),
-    vec(0.6, -0.4),
-    vec(0.8, 0.0),
-    vec(1.5, 0.0),
-  ]
   [west, east - unit].flat_map(x => {
-    lower = zigzag.map(point => vec(x, y).plus(point.times(unit)))
+    lower = zigzag(vec(x, y), unit, [-0.5, 0.2, 0.4, 0.6, 0.8, 1.5], kink: 0.4)
     upper = lower.map(point => point.plus(vec(0.0, unit * 0.9)))
     gap: List<Shape> = [wash(:paper, lower + upper.reversed()), line(lower), line(upper)]
     gap
   })
 }
 
-// The same mark across a whole building, which is left out above height `y`.
+// A break across a whole building, which is left out above height `y`.
 pub fn long_break(west: F64, east: F64, y: F64) -> List<Shape> {
   (middle, unit) = ((west + east) / 2.0, (east - west) / 20.0)
-  zigzag = [
-    vec(-11.5, 0.0),
-    vec(-1.5, 0.0),
-    vec(-0.5, 1.5),
-    vec(0.5, -1.5),
-    vec(1.5, 0.0),
-    vec(11.5, 0.0),
-  ]
   [0.0, 1.2 * unit].map(gap => {
-    line(zigzag.map(point => vec(middle, y + gap).plus(point.times(unit)))).inked(:ink, 1.4)
+    edge = zigzag(vec(middle, y + gap), unit, [-11.5, -1.5, -0.5, 0.5, 1.5, 11.5], kink: 1.5)
+    line(edge).inked(:ink, 1.4)
   })
 }
 

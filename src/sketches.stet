@@ -140,11 +140,7 @@ fn draw_one(edit sheet: Sheet, trial: Trial, cell: Bounds) {
   (shapes, caption) = scene(trial)
   area = Bounds { low: cell.low.plus(vec(10.0, 0.0)), high: cell.high.minus(vec(10.0, 35.0)) }
   view = view_within(shapes, area)
-  west = (area.low.x - view.origin.x) / view.scale
-  sheet.draw(
-    view,
-    scenery.road(west, west + area.size().x / view.scale, 11.0 / view.scale) + shapes,
-  )
+  sheet.draw(view, scenery.road(view, area, 11.0) + shapes)
 
   hand = Hand { size: 19.0, fluster: F64(trial.number) / 28.0 }
   badge = vec(area.low.x + 15.0, area.high.y + 15.0)
