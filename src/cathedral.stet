@@ -1,6 +1,7 @@
 // The building. This is the only module that can make or change one, and every one that it makes
 // is in one piece and has its weight over its wheels.
 import ./piece { Piece, Point, Shoot, Side }
+import ./promised
 
 pub const trailer_wheels = [-950, -350, 350, 950]
 
@@ -167,10 +168,6 @@ pub fn Cathedral.balance(self) -> Balance {
 
 pub fn Cathedral.standing(self) -> List<Piece> { @pieces.filter(piece => not piece.is_lost) }
 
-pub fn Cathedral.height(self) -> Int {
-  @standing().map(piece => piece.top()).max() else panic("the nave is always standing")
-}
-
 // Returns the building with these shoots on piece number `host`, or none if it would fall over.
 pub fn Cathedral.with_shoots(self, host: Size, shoots: [Shoot]) -> Cathedral? {
   require host < @pieces.size and not @pieces[host].is_lost
@@ -215,7 +212,7 @@ pub fn Obstacle.strikes(self, piece: Piece) -> Bool {
 
 pub spec fn is_in_way(piece: Piece, obstacle: Obstacle) -> Bool {
   is_too_high = if piece.kind == :nave {
-    obstacle.clearance < 1640
+    obstacle.clearance < promised.gable_height()
   } else {
     piece.root.y > obstacle.clearance or piece.tip.y > obstacle.clearance
   }

@@ -4,6 +4,7 @@ part proofs/growth
 import random { Rng }
 import ./cathedral { Cathedral, excess, spread }
 import ./piece { Piece, Side, Site }
+import ./promised
 import ./rules { Rule }
 import ./shoots { Layout }
 import ./sight
@@ -169,7 +170,7 @@ fn Growth.sprout_one(edit self, rules: [Rule], choices: [Bud], aim: Aim, edit rn
       invariant if best is some(kept) {
         is_sprouted(@building.pieces, kept.building.pieces, kept.sprouting, choices, rules)
           and aim.is_served(@building.pieces, kept.building.pieces)
-          and kept.building.pieces.size <= 1002
+          and kept.building.pieces.size <= promised.most_pieces()
       }
 
       bud = rng.choice(choices) else return :found_no_room
@@ -456,9 +457,8 @@ pub spec fn Growth.comes_from(self, start: Cathedral, rules: [Rule], cause: Caus
   is_grown(start.pieces, @building.pieces, @sproutings, rules, cause)
 }
 
-// With the two pieces that left the yard, 1,000 new ones make 1,002.
 pub spec fn Growth.keeps_to_stone(self, start: Cathedral) -> Bool {
-  start.pieces.size <= @building.pieces.size <= max(start.pieces.size, 1002)
+  start.pieces.size <= @building.pieces.size <= max(start.pieces.size, promised.most_pieces())
 }
 
 pub spec fn Growth.blames_stone_fairly(self, rules: [Rule]) -> Bool {
@@ -467,5 +467,5 @@ pub spec fn Growth.blames_stone_fairly(self, rules: [Rule]) -> Bool {
 
 // With this many pieces built, there's a rule that needs more stone than is left.
 pub spec fn lacks_stone(built: Int, rules: [Rule]) -> Bool {
-  any rule in rules { built + rule.shoots.size > 1002 }
+  any rule in rules { built + rule.shoots.size > promised.most_pieces() }
 }

@@ -6,6 +6,7 @@ import ./cathedral { Cathedral, Obstacle, Overhead, excess, is_in_way, is_over_w
 import ./fanning
 import ./growth { Sprouting, is_grown }
 import ./piece { Piece }
+import ./promised
 import ./rules { Rule }
 import ./shoots { Layout }
 import ./street { Bump, BumpSize, Hazard, Height, Lean, Street }
@@ -62,7 +63,7 @@ fn wobble(
   edit rng: Rng,
 ) -> Trial {
   claim result.number == number and result.before == before and is_true_record(result, rules)
-  claim if before.pieces.size <= 1002 { accounts_for_stone(result, rules) }
+  claim if before.pieces.size <= promised.most_pieces() { accounts_for_stone(result, rules) }
   claim is_meeting(result.event, :underfoot(bump, given_size))
 
   drawn_size = rng.between(bump.least, bump.most)
@@ -92,7 +93,7 @@ fn duck(
   edit rng: Rng,
 ) -> Trial {
   claim result.number == number and result.before == before and is_true_record(result, rules)
-  claim if before.pieces.size <= 1002 { accounts_for_stone(result, rules) }
+  claim if before.pieces.size <= promised.most_pieces() { accounts_for_stone(result, rules) }
   claim is_meeting(result.event, :overhead(overhead, height))
 
   obstacle = street.obstacle_for(overhead, height, before, edit rng)
@@ -137,7 +138,8 @@ pub fn tow(seed: Int, rules: [Rule], given: Street? = none) -> List<Trial> uses 
     every trial in result {
       match trial.event {
         :wobbled(met) => met.bump.least <= met.size <= met.bump.most
-        :pruned(met, _) | :cleared(met) | :went_round(met, _) => met.clearance >= 2400
+        :pruned(met, _) | :cleared(met) | :went_round(met, _) =>
+          met.clearance >= promised.lowest_chosen_clearance()
       }
     }
   }
@@ -145,7 +147,7 @@ pub fn tow(seed: Int, rules: [Rule], given: Street? = none) -> List<Trial> uses 
   // The convoy never passes under a bridge that's lower than the tip of the nave's gable.
   claim every trial in result {
     if trial.event is :pruned(met, _) | :cleared(met) and met.overhead == :bridge {
-      met.clearance >= 1640
+      met.clearance >= promised.gable_height()
     }
   }
 
@@ -163,7 +165,7 @@ pub fn tow(seed: Int, rules: [Rule], given: Street? = none) -> List<Trial> uses 
   drawn = street.lay_out(edit rng)
   hazards = given else drawn
   for index, hazard in hazards {
-    invariant trials.size == index and building.pieces.size <= 1002
+    invariant trials.size == index and building.pieces.size <= promised.most_pieces()
     invariant has_no_strays(building.pieces, rules)  // `adds_no_strays` keeps this true.
     invariant building == if index == 0 { Cathedral.new() } else { trials[index - 1].after }
     invariant every at, done in trials { done.number == at + 1 and is_true_record(done, rules) }
@@ -213,7 +215,7 @@ spec fn is_true_record(trial: Trial, rules: [Rule]) -> Bool {
 // blamed only when it's short.
 spec fn accounts_for_stone(trial: Trial, rules: [Rule]) -> Bool {
   built = trial.after.pieces.size
-  built <= 1002 and if trial.is_out_of_stone { growth.lacks_stone(built, rules) }
+  built <= promised.most_pieces() and if trial.is_out_of_stone { growth.lacks_stone(built, rules) }
 }
 
 // It's this hazard, with the figure that was given. If none was, a bump is of a usual size, and an
@@ -233,7 +235,7 @@ spec fn is_meeting(event: Event, hazard: Hazard) -> Bool {
       and if height is some(given) {
         obstacle.clearance == 10 * given
       } else {
-        obstacle.clearance >= 2400
+        obstacle.clearance >= promised.lowest_chosen_clearance()
       }
   }
 }

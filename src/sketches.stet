@@ -8,6 +8,7 @@ import ./journey { Trial, Wobble }
 import ./masonry
 import ./notes
 import ./scenery
+import ./street
 import ./vec { Bounds, bounds, vec }
 
 // A row has room for at least this many, so that a lone sketch isn't stretched across the page.
@@ -58,8 +59,9 @@ fn leaning(trial: Trial, wobble: Wobble) -> List<Shape> {
     .map(shape => shape.moved(point => point.minus(pivot).turned(degrees).plus(pivot)))
 }
 
-// Below 24.0 m, an obstacle is down among the nave and the thickest of the stonework.
-fn is_low(obstacle: Obstacle) -> Bool { obstacle.clearance < 2400 }
+// An obstacle that's lower than the seed would set it is down among the nave and the thickest of
+// the stonework.
+fn is_low(obstacle: Obstacle) -> Bool { obstacle.clearance < street.lowest_chosen_clearance }
 
 // The building would hide a low obstacle, so that stands well out to each side.
 fn span_across(shapes: [Shape]) -> Bounds {

@@ -2,6 +2,7 @@
 import random { Rng }
 import ./cathedral { Balance, Cathedral, Obstacle, Overhead, is_in_way }
 import ./piece { Side }
+import ./promised
 
 // Each has a depth or a height, in centimetres, which is usually from `least` to `most`.
 pub table Bump | noun: Str        | least: Int | most: Int {
@@ -16,6 +17,9 @@ pub table Bump | noun: Str        | least: Int | most: Int {
 pub const usual_length = 14
 pub const longest = 20
 const highest = 9999
+
+// The seed sets no obstacle below this, in centimetres, which just clears the yard's tower.
+pub const lowest_chosen_clearance = 2400
 
 pub type BumpSize = Int where 1 <= it <= 100     // in centimetres
 pub type Height = Int where 30 <= it <= highest  // in tenths of a metre
@@ -60,11 +64,11 @@ pub fn obstacle_for(
   // It's a height that a street's file can give, so that a printed street can be given back.
   claim result.clearance % 10 == 0 and 300 <= result.clearance <= 99_990
   claim if height is none {
-    result.clearance >= 2400
+    result.clearance >= promised.lowest_chosen_clearance()
       and every piece in Cathedral.new().pieces { not is_in_way(piece, result) }
   }
 
-  lowest = Obstacle { overhead, clearance: Cathedral.new().height() + 50 }
+  lowest = Obstacle { overhead, clearance: lowest_chosen_clearance }
   percent = if overhead == :bridge { rng.between(10, 17) } else { rng.between(22, 36) }
   if height is some(given) { return Obstacle { overhead, clearance: 10 * given } }
 
