@@ -4,7 +4,7 @@ import ./cathedral { Obstacle }
 import ./fanning
 import ./ink { Shape }
 import ./journey
-import ./masonry
+import ./masonry { filled_outlines }
 import ./physics { list_of }
 import ./piece { Kind, Point, Shoot }
 import ./reading
@@ -100,10 +100,6 @@ fn free_site(is_for_stump: Bool, from: Kind, edit rng: Rng) -> (Cathedral, Size)
   (cut, 4)
 }
 
-fn outlines(piece: Piece) -> List<Shape> {
-  masonry.shapes(piece, 0).filter(shape => shape.fill != :bare and not shape.is_fine)
-}
-
 fn is_on(shapes: [Shape], point: Vec) -> Bool {
   shapes.any(shape => reading.is_inside(shape.points, point))
 }
@@ -111,9 +107,9 @@ fn is_on(shapes: [Shape], point: Vec) -> Bool {
 // Whether a quarter of each new piece shows, as drawn, from behind its host and its elder siblings.
 fn can_be_made_out(proposal: Proposal) -> Bool {
   pieces = proposal.building.pieces
-  var in_front = outlines(pieces[proposal.sprouting.site.host])
+  var in_front = filled_outlines(pieces[proposal.sprouting.site.host])
   for piece in pieces[proposal.sprouting.first..] {
-    own = outlines(piece)
+    own = filled_outlines(piece)
     stone = reading.grid_over(ink.extent(own)).filter(point => is_on(own, point))
     seen = stone.count(point => not is_on(in_front, point))
     if 4 * seen < stone.size { return false }
@@ -206,9 +202,10 @@ fn check_in_view(pieces: [Piece], sproutings: [Sprouting], book: [Rule]) {
   for Sprouting { rule, site, first } in sproutings {
     if site.host != 0 or site.stump is none { continue }
     for number in first..first + book[rule].shoots.size {
-      own = outlines(pieces[number])
-      in_front =
-        pieces[..number].filter(piece => not piece.is_lost).flat_map(piece => outlines(piece))
+      own = filled_outlines(pieces[number])
+      in_front = pieces[..number]
+        .filter(piece => not piece.is_lost)
+        .flat_map(piece => filled_outlines(piece))
       expect reading.grid_over(ink.extent(own), 40)
         .any(point => is_on(own, point) and not is_on(in_front, point))
     }

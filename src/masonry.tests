@@ -8,6 +8,11 @@ import ./reading
 import ./rules
 import ./vec { bounds }
 
+// The shapes that make up the body of a piece, even in a sketch.
+pub fn filled_outlines(piece: Piece) -> List<Shape> {
+  shapes(piece, 0).filter(shape => shape.fill != :bare and not shape.is_fine)
+}
+
 // A point within 2 cm of an edge touches it.
 fn touches(shape: Shape, point: Vec) -> Bool {
   for index, a in shape.points {
@@ -19,7 +24,7 @@ fn touches(shape: Shape, point: Vec) -> Bool {
 }
 
 fn has_stone_at(piece: Piece, point: Vec) -> Bool {
-  shapes(piece, 0).any(shape => shape.fill != :bare and not shape.is_fine and touches(shape, point))
+  filled_outlines(piece).any(shape => touches(shape, point))
 }
 
 fn check_stonework(pieces: [Piece]) {
@@ -77,7 +82,7 @@ fn check_gargoyles(building: Cathedral) -> Int {
   marks = reading.marks_in(sheet.html().xml())
   fills = building.pieces.map(piece => {
     if piece.kind != :gargoyle or piece.is_lost { return List<Text>() }
-    shapes(piece, 0).filter(shape => shape.fill != :bare and not shape.is_fine).map(shape => {
+    filled_outlines(piece).map(shape => {
       (first, second) = (view.place(shape.points[0]), view.place(shape.points[1]))
       mark = marks.first_where(
         mark => reading.is_at(mark.corners[0], first) and reading.is_at(mark.corners[1], second)

@@ -6,9 +6,12 @@ import ./reading { arrows_in, crosses, extent_of_words, is_inside, labels_in, ma
 import ./rules
 
 // Everything that's written on the page, in the order that it was written.
-fn writing(svg: Str) -> Text {
-  labels = svg.split_text("aria-label=\"").map(rest => "{rest.cut('"').0}")
-  labels[1..].join(" ")
+fn writing(svg: Str) -> Text { labels_in(svg).map(label => label.0).join(" ") }
+
+fn check_nothing_runs_off(svg: Str) {
+  whole = bounds(0.0, 0.0, F64(paper.width), F64(paper.usual_height))
+  expect marks_in(svg).all(mark => mark.corners.all(corner => whole.has(corner)))
+  expect labels_in(svg).all(label => whole.has(label.1))
 }
 
 test "the page carries the notes word for word, and the same seed gives the same page" {
@@ -34,10 +37,7 @@ test "the page carries the sketches and the finished building, and nothing runs 
   start = marks.find(wanted[0]) else panic("the first sketch is missing")
   expect marks[start..start + wanted.size] == wanted
   expect writing(svg).contains(writing(drawings))
-
-  whole = bounds(0.0, 0.0, F64(paper.width), F64(paper.usual_height))
-  expect marks.all(mark => mark.corners.all(corner => whole.has(corner)))
-  expect labels_in(svg).all(label => whole.has(label.1))
+  check_nothing_runs_off(svg)
 }
 
 test "the page lists each rule, with how many times it gave its pieces" {
@@ -157,10 +157,7 @@ test "at any length, the page has a sketch and a note for each hazard, and nothi
   expect writing(svg).contains("Street no. 3.")
   expect writing(svg).ends_with(notes.write(3, trials).map(note => note.text()).join(" "))
   expect labels.filter_map(label => label.0.to_int()) == List.filled_by(length, index => index + 1)
-
-  whole = bounds(0.0, 0.0, F64(paper.width), F64(paper.usual_height))
-  expect marks_in(svg).all(mark => mark.corners.all(corner => whole.has(corner)))
-  expect labels.all(label => whole.has(label.1))
+  check_nothing_runs_off(svg)
 
   // The finished building is below the sketches, and clear of the arrow from the last one.
   building = figure.footprint(trials[length - 1].after, figure_area(length))

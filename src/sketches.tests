@@ -44,6 +44,14 @@ test "a sketch has each piece once: red if it's new, pencil if it was just lost,
   }
 }
 
+// The height of the lowest of these shapes that reaches right across the stonework.
+fn underside_of(shapes: [Shape], stonework: Bounds) -> F64 {
+  spans = shapes
+    .map(shape => ink.extent([shape]))
+    .filter(span => span.low.x < stonework.low.x and span.high.x > stonework.high.x)
+  spans.map(span => span.low.y).min_by(y => y) else panic("something spans it")
+}
+
 test "an obstacle is drawn across the whole building, at the height in its caption" {
   for trial in journey.tow(2, each(rules.standard(), [])) {
     obstacle = match trial.event {
@@ -55,12 +63,7 @@ test "an obstacle is drawn across the whole building, at the height in its capti
     (stonework, height) = (building(trial), F64(obstacle.clearance))
     expect caption == "{obstacle.overhead.name}, {(height / 100.0).to_fixed(1)} m"
     expect shapes.last_items(stonework.size) == stonework
-
-    width = ink.extent(stonework)
-    spans = shapes
-      .map(shape => ink.extent([shape]))
-      .filter(span => span.low.x < width.low.x and span.high.x > width.high.x)
-    expect spans.map(span => span.low.y).min_by(y => y) == height
+    expect underside_of(shapes, ink.extent(stonework)) == height
   }
 }
 
@@ -176,12 +179,7 @@ test "the building stays legible under an obstacle of any height, whose caption 
   expect view_within(shapes, area).scale >= 0.55 * view_within(building(trial), area).scale
 
   // It's at its true height, or else it's clear of the building and both supports are broken.
-  underside = shapes
-      .map(shape => ink.extent([shape]))
-      .filter(span => span.low.x < stonework.low.x and span.high.x > stonework.high.x)
-      .map(span => span.low.y)
-      .min_by(y => y)
-    else panic("something spans it")
+  underside = underside_of(shapes, stonework)
   gaps = shapes.count(shape => shape.stroke == :bare)
   expect if gaps == 0 {
     underside == 10.0 * F64(tenths)
@@ -205,11 +203,7 @@ test "a low obstacle is drawn at its true height, and neither it nor the buildin
   expect shapes[..stonework.size] == stonework
   expect obstacle.all(part => part.fill == :bare or not ink.extent([part]).overlaps(extent))
   expect obstacle.all(part => part.stroke == :ink and not is_reddish(fill_code(part)))
-
-  spans = obstacle
-    .map(part => ink.extent([part]))
-    .filter(span => span.low.x < extent.low.x and span.high.x > extent.high.x)
-  expect spans.map(span => span.low.y).min_by(y => y) == 10.0 * F64(tenths)
+  expect underside_of(obstacle, extent) == 10.0 * F64(tenths)
 
   area = bounds(0.0, 0.0, 213.0, 155.0)
   expect view_within(shapes, area).scale >= 0.75 * view_within(stonework, area).scale
@@ -294,8 +288,6 @@ test "a low obstacle is plain, and at its true height against the nave, however 
   // The whole nave is there, unmoved, and the obstacle crosses in front of it.
   (shapes, nave) = (scene(trial).0, in_one_ink(masonry.shapes(before.pieces[0], 0), :paper, :ink))
   expect nave.all(part => shapes.has(part))
-  spans = shapes.last_items(scenery.overhead(overhead, 0.0, 1.0, 1.0).size)
-    .map(part => ink.extent([part]))
-    .filter(span => span.low.x < ink.extent(nave).low.x and span.high.x > ink.extent(nave).high.x)
-  expect spans.map(span => span.low.y).min_by(y => y) == 10.0 * F64(tenths)
+  in_front = shapes.last_items(scenery.overhead(overhead, 0.0, 1.0, 1.0).size)
+  expect underside_of(in_front, ink.extent(nave)) == 10.0 * F64(tenths)
 }
