@@ -211,30 +211,15 @@ test "a gargoyle is corrected, once" {
   expect notes[14].text().ends_with("One more buttress should do.")
 }
 
-test "going round is owned up to on a real journey" {
+test "the note owns up to going round wires that would have toppled the building" {
   trials = journey.tow(2, rules.parse(books.top_heavy))
   check_facts(2, trials)
   expect write(2, trials)[11].facts
     == ["Tram wires at 35.2 m.", "That would have toppled it, so went round."]
 }
 
-fn facts_of_going_round(obstacle: Obstacle, peril: journey.Peril) -> List<Text> {
-  yard = Cathedral.new()
-  trial = Trial {
-    number: 1,
-    event: :went_round(obstacle, peril),
-    before: yard,
-    after: yard,
-    sproutings: [],
-  }
-
-  write(1, [trial])[0].facts
-}
-
-test "going round is owned up to" {
-  expect facts_of_going_round(Obstacle { overhead: :wires, clearance: 3000 }, :toppling)
-    == ["Tram wires at 30.0 m.", "That would have toppled it, so went round."]
-  expect facts_of_going_round(Obstacle { overhead: :bridge, clearance: 440 }, :losing_the_nave)
+test "the note owns up to going round a bridge that would have taken the nave" {
+  expect write(1, journey.tow(1, [], [:overhead(:bridge, 44)]))[0].facts
     == ["Low bridge at 4.4 m.", "That would have taken the nave, so went round."]
 }
 

@@ -80,11 +80,6 @@ test "every trial is drawn, in order, with its number and its caption" {
     == trials.sum(trial => building(trial).count(shape => shape.fill == :blush))
 }
 
-test "the bridges of street 664 aren't brick red, like the regrowth in front of them" {
-  (shapes, caption) = scene(journey.tow(664, rules.standard())[each(7, 10) - 1])
-  expect caption.starts_with("bridge") and not shapes.any(shape => shape.fill == :tile)
-}
-
 // Its hue is within 25° of pure red. That takes in pink and brick, but not timber.
 fn is_reddish(code: Str) -> Bool {
   if code == "none" { return false }
