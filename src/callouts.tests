@@ -10,6 +10,7 @@ import ./piece { Kind }
 import ./reading { arrows_in, crosses, extent_of_words, is_at, is_inside, marks_in, on_page }
 import ./rules { Rule }
 import ./street { Street }
+import ./streets
 
 table Subject | words: Str {
   gargoyle    | "gargoyle's gargoyle"
@@ -116,7 +117,7 @@ test "so it is with edited rules" (seed: Int, first: Kind, edits: books.Edits) {
 
 test "so it is on a short street and a long one" {
   set_time_limit(120s)
-  _ = check_callouts(each(1, 2), rules.standard(), books.gentle_street(each(1, 8, 20)))
+  _ = check_callouts(each(1, 2), rules.standard(), streets.gentle(each(1, 8, 20)))
 }
 
 fn is_what_it_says(pieces: [Piece], text: Str, target: Target) -> Bool {

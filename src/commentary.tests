@@ -1,9 +1,9 @@
 import random
-import ./books
 import ./journey
 import ./reading
 import ./rules
 import ./street { Hazard }
+import ./streets
 
 test "every word of the notes is written, in order, inside the column" {
   seed = each(1..=3)
@@ -34,7 +34,7 @@ test "a trial is written in the same hand, however long the street is" {
 test "on a street of any length, the notes fill the column, and no line touches another" {
   set_time_limit(120s)
   (length, book) = (each(1, 2, 5, 9, 13, 14, 15, 18, 20), each(rules.standard(), []))
-  written = notes.write(length, journey.tow(length, book, books.gentle_street(length)))
+  written = notes.write(length, journey.tow(length, book, streets.gentle(length)))
   area = Bounds { low: vec(0.0, 0.0), high: vec(565.0, 1935.0) }
   lines = arrange_within(written, area)
   expect lines.map(line => line.text).join(" ") == written.map(note => note.text()).join(" ")

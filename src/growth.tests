@@ -9,6 +9,7 @@ import ./physics { list_of }
 import ./piece { Kind, Point, Shoot }
 import ./reading
 import ./rules as rulebook
+import ./streets
 import ./vec { Vec, vec }
 
 // Of 40 shapes for this rule on this host, how many have room and shift the weight a millimetre or
@@ -225,13 +226,13 @@ test "so is whatever grows from any stump on the nave, among other stonework" (
   seed: Int,
   cut: books.ShortList,
   kinds: books.ShortList,
-  obstacles: books.LowObstacles,
+  obstacles: streets.LowObstacles,
 ) {
   set_time_limit(120s)
   book = [Rule { is_for_stump: false, from: :nave, shoots: cut }]
     + cut.map(from => Rule { is_for_stump: true, from, shoots: kinds })
     + rulebook.standard()
-  for trial in journey.tow(seed, book, books.low_street(obstacles)) {
+  for trial in journey.tow(seed, book, streets.low(obstacles)) {
     check_in_view(trial.after.pieces, trial.sproutings, book)
   }
 }

@@ -5,6 +5,7 @@ import ./masonry
 import ./physics { driven_under, is_standing, leans_by, list_of }
 import ./piece { Kind, Point, Shoot }
 import ./rules as rulebook
+import ./streets
 
 fn audit_building(pieces: [Piece]) {
   expect is_standing(pieces) and pieces.size <= 1002
@@ -263,7 +264,7 @@ test "edited rules pass the audit too" (seed: Int, first: Kind, edits: books.Edi
   audit(seed, tow(seed, rules), rules)
 }
 
-test "a street of my own passes the audit" (seed: Int, hazards: books.ShortStreet) {
+test "a street of my own passes the audit" (seed: Int, hazards: streets.Short) {
   set_time_limit(120s)
   rules = rulebook.standard()
   audit_along(hazards, tow(seed, rules, hazards), rules)
@@ -278,7 +279,7 @@ test "the first three bumps tell the story, wherever they come" {
 
 test "what comes later in a street never changes the trials before it" (
   seed: Int,
-  hazards: books.ShortStreet,
+  hazards: streets.Short,
   kept: u8,
 ) {
   set_time_limit(120s)
@@ -318,7 +319,7 @@ test "when the stone has gone, bumps still lean it and obstacles still prune it"
 
 test "the standard rules come back bushier while the stone lasts" (
   seed: Int,
-  hazards: books.ShortStreet,
+  hazards: streets.Short,
   overhead: Overhead,
 ) {
   set_time_limit(120s)
@@ -333,7 +334,7 @@ test "a journey is the same when every figure is written down" (
   seed: Int,
   first: Kind,
   edits: books.Edits,
-  hazards: books.ShortStreet,
+  hazards: streets.Short,
 ) {
   set_time_limit(120s)
   rules = books.edited(first, edits)
@@ -343,10 +344,10 @@ test "a journey is the same when every figure is written down" (
 
 test "a street of low obstacles passes the audit, and comes back bushier" (
   seed: Int,
-  obstacles: books.LowObstacles,
+  obstacles: streets.LowObstacles,
 ) {
   set_time_limit(120s)
-  (rules, hazards) = (rulebook.standard(), books.low_street(obstacles))
+  (rules, hazards) = (rulebook.standard(), streets.low(obstacles))
   trials = tow(seed, rules, hazards)
   audit_along(hazards, trials, rules)
   for trial in trials {

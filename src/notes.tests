@@ -5,6 +5,7 @@ import ./cathedral { Overhead }
 import ./physics { driven_under, is_standing, leans_by, list_of, middle_of_wheels, wheels_of }
 import ./rules
 import ./street { Bump, Hazard, Street }
+import ./streets
 
 fn in_metres(centimetres: Int) -> Text {
   "{((F64(centimetres) / 10.0).round() / 10.0).to_fixed(1)} m"
@@ -245,19 +246,19 @@ test "street 664 keeps its notes, word for word" {
     == expected
 }
 
-test "the notes tell the truth about a street of my own" (seed: Int, hazards: books.ShortStreet) {
+test "the notes tell the truth about a street of my own" (seed: Int, hazards: streets.Short) {
   set_time_limit(120s)
   check_facts(seed, journey.tow(seed, rules.standard(), hazards), hazards)
 }
 
 test "the notes tell the truth about low bridges and wires" (
   seed: Int,
-  obstacles: books.LowObstacles,
+  obstacles: streets.LowObstacles,
   has_rules: Bool,
 ) {
   set_time_limit(120s)
   book = rules.parse(if has_rules { rules.standard_text } else { "" })
-  hazards = books.low_street(obstacles)
+  hazards = streets.low(obstacles)
   check_facts(seed, journey.tow(seed, book, hazards), hazards)
 }
 

@@ -1,9 +1,9 @@
-import ./books
 import ./journey
 import ./masonry
 import ./piece { Kind, Point, Shoot }
 import ./reading { arrows_in, crosses, extent_of_words, is_inside, labels_in, marks_in }
 import ./rules
+import ./streets
 
 // Everything that's written on the page, in the order that it was written.
 fn writing(svg: Str) -> Text { labels_in(svg).map(label => label.0).join(" ") }
@@ -151,7 +151,7 @@ test "on street 17, the gargoyle's arrow reaches it, and the chapel's misses the
 test "at any length, the page has a sketch and a note for each hazard, and nothing runs off it" {
   set_time_limit(120s)
   (length, book) = (each(1, 4, 5, 11, 15, 20), rules.standard())
-  trials = journey.tow(3, book, books.gentle_street(length))
+  trials = journey.tow(3, book, streets.gentle(length))
   svg = render(3, book, trials)
   labels = labels_in(svg)
   expect writing(svg).contains("Street no. 3.")

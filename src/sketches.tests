@@ -6,6 +6,7 @@ import ./piece { Point, Shoot }
 import ./reading { contrast, red_green_blue }
 import ./rules
 import ./street { Hazard }
+import ./streets
 import ./vec { Vec }
 
 test "a sketch leans the way that its note says, and shows what's new and what's lost" {
@@ -258,7 +259,7 @@ test "a low obstacle is plain, and at its true height against the nave, however 
   storeys: Storeys,
   splay: Splay,
   overhead: Overhead,
-  tenths: books.LowHeight,
+  tenths: streets.LowHeight,
 ) {
   set_time_limit(120s)
   before = with_masts(storeys, splay)
