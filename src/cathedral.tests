@@ -4,14 +4,14 @@ fn outrigger(reach: Int, leg: Size) -> Shoot {
   Shoot { kind: :buttress, along: 0, reach: Point { x: -reach, y: -300 }, scale: 100, leg }
 }
 
-test "it leaves the yard on four wheels, a little heavy at the tower's end" {
+test "the cathedral leaves the yard on four wheels, a little heavy at the tower's end" {
   balance = Cathedral.new().balance()
   expect balance.wheels == 4 and balance.wheelbase() == 1900
   expect balance.weight == 400_000 + 136_878
   expect balance.centre().x == -193 and balance.heavy_side() == :west
 }
 
-test "a buttress on the low side drags it the other way" {
+test "a buttress on the low side drags the weight the other way" {
   propped = Cathedral.new().with_shoots(0, [outrigger(950, 800)]) else panic("it fell")
   expect propped.pieces[2].root == Point { x: -1000, y: 1100 }
   expect propped.balance().wheels == 5 and propped.balance().west_wheel == -1950

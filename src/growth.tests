@@ -5,7 +5,7 @@ import ./fanning
 import ./ink { Shape }
 import ./journey
 import ./masonry { filled_outlines }
-import ./physics { list_of }
+import ./physics { offset_of }
 import ./piece { Kind, Point, Shoot }
 import ./reading
 import ./rules as rulebook
@@ -15,12 +15,12 @@ import ./vec { Vec, vec }
 // Of 40 shapes for this rule on this host, how many have room and shift the weight a millimetre or
 // more toward level.
 fn helpful_shapes(building: Cathedral, host: Size, rule: Rule, edit rng: Rng) -> Int {
-  was = list_of(building.pieces)
+  was = offset_of(building.pieces)
   bud = Bud { site: Site { host }, rule: 0, layout: fanning.layouts([rule])[0] }
   var count = 0
   for _ in 0..40 {
     proposal = propose(building, [rule], bud, edit rng) else continue
-    shift = list_of(proposal.building.pieces) - was
+    shift = offset_of(proposal.building.pieces) - was
     if (if was < 0.0 { shift } else { -shift }) >= 0.1 { count += 1 }
   }
 
@@ -222,7 +222,7 @@ test "whatever grows from the stump of the yard's tower is in view" (
   check_in_view(trial.after.pieces, trial.sproutings, book)
 }
 
-test "so is whatever grows from any stump on the nave, among other stonework" (
+test "whatever grows from any stump on the nave is in view, among other stonework" (
   seed: Int,
   cut: books.ShortList,
   kinds: books.ShortList,

@@ -2,7 +2,7 @@
 import ./books
 import ./ink
 import ./masonry
-import ./physics { driven_under, is_standing, leans_by, list_of }
+import ./physics { driven_under, is_standing, leans_by, offset_of }
 import ./piece { Kind, Point, Shoot }
 import ./rules as rulebook
 import ./streets
@@ -38,7 +38,7 @@ fn audit_sproutings(trial: Trial, rules: [Rule]) {
 
     match trial.event {
       :wobbled(wobble) => {
-        push = list_of(pieces[..next]) - list_of(pieces[..sprouting.first])
+        push = offset_of(pieces[..next]) - offset_of(pieces[..sprouting.first])
         expect not rule.is_for_stump
         expect if wobble.lean.side == :west { push > 0.0 } else { push < 0.0 }
       }
@@ -60,7 +60,7 @@ fn audit_event(trial: Trial) {
   var expected = before
   match trial.event {
     :wobbled(wobble) => {
-      expect wobble.lean.tenths > 0 and (wobble.lean.side == :west) == (list_of(before) < 0.0)
+      expect wobble.lean.tenths > 0 and (wobble.lean.side == :west) == (offset_of(before) < 0.0)
       expect leans_by(before, wobble.size, F64(wobble.lean.tenths) / 10.0)
     }
     :pruned(obstacle, lost) => {
@@ -216,7 +216,10 @@ test "a journey goes round the wires that would have toppled it, and carries on"
   expect trials[13].after.pieces.size > trials[11].after.pieces.size
 }
 
-test "it goes round whatever would take its only prop" (seed: Int, overhead: Overhead) {
+test "the convoy goes round whatever would take the building's only prop" (
+  seed: Int,
+  overhead: Overhead,
+) {
   spire = Shoot { kind: :spire, along: 50, reach: Point { x: 0, y: 2000 }, scale: 100 }
   prop = Shoot {
     kind: :buttress,
@@ -258,7 +261,7 @@ test "the seed decides the journey" {
   expect tow(5, rules) != tow(6, rules)
 }
 
-test "edited rules pass the audit too" (seed: Int, first: Kind, edits: books.Edits) {
+test "a journey with edited rules passes the audit" (seed: Int, first: Kind, edits: books.Edits) {
   set_time_limit(120s)
   rules = books.edited(first, edits)
   audit(seed, tow(seed, rules), rules)
@@ -305,7 +308,7 @@ test "a 60 cm pothole gets twice as many pieces as a 30 cm one" {
   expect counts.all(count => count <= aim + 1) and counts.count(count => count >= aim) >= 19
 }
 
-test "when the stone has gone, bumps still lean it and obstacles still prune it" {
+test "when the stone has gone, bumps still lean the building and obstacles still prune it" {
   set_time_limit(120s)
   hazards = List.filled(9, Hazard.underfoot(:cobbles, 100))
     + [:overhead(:wires, none), :underfoot(:kerb, none), :overhead(:bridge, none)]
@@ -364,14 +367,14 @@ test "the stump of the yard's tower follows the `cut tower` rules" {
   expect added(trials[0])[..3] == [:arch, :spire, :arch]
 }
 
-test "it goes round a bridge that's below the nave, and loses nothing" {
+test "the convoy goes round a bridge that's below the nave, and loses nothing" {
   height = each(30, 44, 109, 110, 163)
   trial = tow(5, rulebook.standard(), [:underfoot(:kerb, none), :overhead(:bridge, height)])[1]
   bridge = Obstacle { overhead: :bridge, clearance: 10 * height }
   expect trial.event == :went_round(bridge, :losing_the_nave) and trial.after == trial.before
 }
 
-test "it goes round exactly those bridges that the nave, as it's drawn, wouldn't fit under" {
+test "the convoy goes round exactly those bridges that the nave, as drawn, wouldn't fit under" {
   (overhead, height) = (each(Overhead.all), each(30..=240))
   trial = tow(1, [], [:overhead(overhead, height)])[0]
   drawn = ink.extent(masonry.shapes(trial.before.pieces[0], 0))

@@ -8,7 +8,7 @@ fn with_tool(scene: fn()) {
   scenarios.run(main, autostart: false, files: files.map(x => (x.0, x.1.bytes)), scene)
 }
 
-test "it prints a picture, or saves the same one" with scenarios {
+test "the program prints a picture, or saves the same one" with scenarios {
   with_tool(() => {
     printed = run_command("7 --rules few")
     expect printed.exit_code == 0 and printed.stdout.starts_with("<svg")
@@ -18,7 +18,7 @@ test "it prints a picture, or saves the same one" with scenarios {
   })
 }
 
-test "it gives the notes as text" with scenarios {
+test "--notes gives the notes as text" with scenarios {
   with_tool(() => {
     lines = run_command("--rules few --notes").stdout.lines().map(line => "{line}")
     expect lines.size == 15 and lines[0].starts_with("Trial 1. Pothole, ")
@@ -37,7 +37,7 @@ test "the picture and the notes are those of the seed and the rules that I gave"
   })
 }
 
-test "it hands over the standard rules to edit" with scenarios {
+test "--print-rules hands over the standard rules to edit" with scenarios {
   with_tool(() => {
     expect run_command("--print-rules") == CommandResult { stdout: rules.standard_text }
     expect rules.standard_text.contains("first three bumps")
@@ -143,7 +143,7 @@ test "--out never overwrites my street" with scenarios {
   })
 }
 
-test "it prints the journey's street, with every figure and no comments" with scenarios {
+test "--print-street gives the journey's street, with every figure and no comments" with scenarios {
   with_tool(() => {
     expect run_command("664 --print-street") == CommandResult { stdout: street_664 }
 

@@ -52,7 +52,7 @@ test "as drawn, anything is joined to anything" {
   check_stonework(journey.tow(1, book)[13].after.pieces)
 }
 
-test "so is a buttress that rises from another" {
+test "as drawn, a buttress that rises from another is joined to it" {
   book = rules.parse("nave -> buttress\nbuttress -> buttress")
   pieces = journey.tow(2, book)[13].after.pieces
   expect pieces.any(piece => piece.kind == :buttress and piece.tip.y > piece.root.y)

@@ -2,7 +2,7 @@
 // the record of the event. It reads the measurements out of the note, and works out what they'd do.
 import ./books
 import ./cathedral { Overhead }
-import ./physics { driven_under, is_standing, leans_by, list_of, middle_of_wheels, wheels_of }
+import ./physics { driven_under, is_standing, leans_by, middle_of_wheels, offset_of, wheels_of }
 import ./rules
 import ./street { Bump, Hazard, Street }
 import ./streets
@@ -18,7 +18,7 @@ fn pieces_text(count: Int) -> Text {
 fn standing_count(pieces: [Piece]) -> Int { pieces.count(piece => not piece.is_lost) }
 
 fn heavy_side(pieces: [Piece]) -> Str {
-  if list_of(pieces) < 0.0 { "west" } else { "east" }
+  if offset_of(pieces) < 0.0 { "west" } else { "east" }
 }
 
 fn number_in(fact: Str) -> F64 {
@@ -28,13 +28,13 @@ fn number_in(fact: Str) -> F64 {
 // A counterweight lies on the raised side of the wheels' middle, and doesn't rest on the road.
 fn is_counterweight(before: [Piece], piece: Piece) -> Bool {
   arm = F64(piece.centre().x) - middle_of_wheels(before)
-  wheels_of([piece]).size == 4 and arm * list_of(before) < 0.0
+  wheels_of([piece]).size == 4 and arm * offset_of(before) < 0.0
 }
 
 // Ballast lies between the centre of gravity and the wheels' middle.
 fn is_ballast(before: [Piece], piece: Piece) -> Bool {
   arm = F64(piece.centre().x) - middle_of_wheels(before)
-  wheels_of([piece]).size == 4 and 0.0 <= arm / list_of(before) < 1.0
+  wheels_of([piece]).size == 4 and 0.0 <= arm / offset_of(before) < 1.0
 }
 
 fn truths_of_piece(before: [Piece], after: [Piece], piece: Piece) -> List<Text> {
@@ -144,7 +144,7 @@ fn check_verdict(facts: [Text], building: Cathedral) {
   off_centre = (F64(building.balance().offset()).abs() / 10.0).round().to_int() else panic("finite")
 
   // That's rounded twice: down to a millimetre, and then to the nearest centimetre.
-  expect (F64(off_centre) - list_of(pieces).abs()).abs() <= 0.6
+  expect (F64(off_centre) - offset_of(pieces).abs()).abs() <= 0.6
   expect facts == [
     "{pieces_text(standing_count(pieces))} on {wheels_of(pieces).size} wheels.",
     "All attached.",
@@ -202,7 +202,7 @@ test "the notes tell the truth about edited rules" (seed: Int, first: Kind, edit
 
 test "a piece on the low side isn't called a counterweight" {
   trials = journey.tow(1, rules.parse("nave -> spire"))
-  expect list_of(trials[0].before.pieces) < F64(trials[0].added()[0].centre().x) < 0.0
+  expect offset_of(trials[0].before.pieces) < F64(trials[0].added()[0].centre().x) < 0.0
   expect write(1, trials)[0].facts[2] == "Added spire to nave as ballast."
 }
 

@@ -36,8 +36,8 @@ pub fn centre_of(pieces: [Piece]) -> Vec {
   vec(x / kilograms_of(pieces), y / kilograms_of(pieces))
 }
 
-// Positive if it's heavy to the east.
-pub fn list_of(pieces: [Piece]) -> F64 { centre_of(pieces).x - middle_of_wheels(pieces) }
+// How far the weight is east of the wheels' average position, in centimetres.
+pub fn offset_of(pieces: [Piece]) -> F64 { centre_of(pieces).x - middle_of_wheels(pieces) }
 
 pub fn is_standing(pieces: [Piece]) -> Bool {
   (wheels, centre) = (wheels_of(pieces), centre_of(pieces).x)
@@ -47,7 +47,7 @@ pub fn is_standing(pieces: [Piece]) -> Bool {
 // Whether a bump of this size tips it by this many degrees, rounded up to a tenth. The program
 // also rounds to a millimetre across and a centimetre up, which is worth less than 0.01°.
 pub fn leans_by(pieces: [Piece], bump_size: Int, degrees: F64) -> Bool {
-  sag = 45.0 * list_of(pieces).abs() / wheelbase_of(pieces)
+  sag = 45.0 * offset_of(pieces).abs() / wheelbase_of(pieces)
   jolt = 0.2 * F64(bump_size) * centre_of(pieces).y / wheelbase_of(pieces)
   -0.01 < degrees - (sag + jolt) < 0.11
 }

@@ -148,7 +148,7 @@ test "a sketch stays inside its cell, and off its caption" {
 }
 
 // A tall building with no casters can lean by more than a right angle.
-test "so it does however far it leans" {
+test "a sketch stays inside its cell, and off its caption, however far the building leans" {
   trial = journey.tow(2, rules.standard(), List.filled(6, Hazard.underfoot(:manhole, none)))[5]
   :wobbled(wobble) = trial.event else panic("it's a bump")
   lean = street.Lean { side: each(:west, :east), tenths: each(300, 900, 1800, 2500) }
@@ -207,7 +207,7 @@ test "a low obstacle is drawn at its true height, and neither it nor the buildin
 }
 
 // Low wires take the spires off both sides, so they seldom topple it. These are lowered afterward.
-test "low wires that would have toppled it are sketched too, with their height" {
+test "low wires that would have toppled the building are sketched, with their height" {
   trial = journey.tow(2, rules.parse(books.top_heavy))[11]
   wires = Obstacle { overhead: :wires, clearance: 580 }
   (shapes, caption) = scene(Trial { ..trial, event: :went_round(wires, :toppling) })
