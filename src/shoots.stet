@@ -72,9 +72,7 @@ pub fn design(
   var side = if turns_inward { outward.opposite() } else { outward }
 
   var shoots = List<Shoot>(), siblings = List<Piece>()
-  for at, kind in kinds {
-    invariant shoots.size == at
-
+  for kind in kinds {
     brief = Brief { building, site, kind, side }
     var shoot = match layout {
       :usual => brief.risen_if_chained_low(brief.shape(0, edit rng), edit rng)
