@@ -37,13 +37,20 @@ type Outcome =
 
 data Proposal { building: Cathedral, sprouting: Sprouting, score: F64 }
 
+// How hard a bud pushes, from the gentlest. Only regrowth ever goes beyond the first.
+type Resort =
+  | roomy      // It sprouts only where there's room.
+  | crowded    // It pushes through whatever is in its way.
+  | stretched  // Its shoots also lengthen until they're in view.
+
 // A place and a rule that applies there.
-data Bud {
-  site: Site,
-  rule: Size,
-  layout: Layout,
-  least_room: F64 = least_room,
-  is_stretched: Bool = false,
+data Bud { site: Site, rule: Size, layout: Layout, resort: Resort = :roomy }
+
+fn Bud.room_needed(self) -> F64 {
+  match @resort {
+    :roomy => if @site.stump is none { least_room } else { least_room_to_regrow }
+    :crowded | :stretched => -F64.infinity()
+  }
 }
 
 // Lost pieces stay in the building's list, so they count too.
@@ -128,8 +135,8 @@ fn propose(building: Cathedral, rules: [Rule], bud: Bud, edit rng: Rng) -> Propo
       and proposal.sprouting.rule == bud.rule
   }
 
-  kinds = rules[bud.rule].shoots
-  designed = try shoots.design(building, bud.site, kinds, bud.layout, edit rng, bud.is_stretched)
+  (kinds, is_stretched) = (rules[bud.rule].shoots, bud.resort == :stretched)
+  designed = try shoots.design(building, bud.site, kinds, bud.layout, edit rng, is_stretched)
   grown = try building.with_shoots(bud.site.host, designed)
   first = building.pieces.size
   var room = ample_room
@@ -137,7 +144,7 @@ fn propose(building: Cathedral, rules: [Rule], bud: Bud, edit rng: Rng) -> Propo
     room = min(room, shoots.room_among(building.pieces, piece, piece.host))
   }
 
-  if room < bud.least_room { return none }
+  if room < bud.room_needed() { return none }
 
   score = room + 600.0 * rng.float() + appeal(grown.pieces, first)
 
@@ -266,23 +273,12 @@ fn stump_buds(building: Cathedral, rules: [Rule], layouts: [Layout], stump: Size
   for index, rule in rules {
     if rule.is_for_stump and rule.from == piece.kind and not building.pieces[piece.host].is_lost {
       site = Site { host: piece.host, stump }
-      found.push(Bud {
-        site,
-        rule: index,
-        layout: layouts[index],
-        least_room: least_room_to_regrow,
-      })
+      found.push(Bud { site, rule: index, layout: layouts[index] })
     }
   }
 
   found
 }
-
-// The ways to get more regrowth once each stump has had its turn, from the gentlest.
-type Resort =
-  | roomy      // The new shoots sprout where there's room.
-  | crowded    // The stumps sprout again too, and all push through whatever is in their way.
-  | stretched  // The stumps' shoots also lengthen until they're in view.
 
 // What to try next, if anything. Stretching looks odd, so it's kept for when the notes would say
 // that nothing grew back, and only because every shape was hidden.
@@ -294,6 +290,7 @@ table next_resort(tried: Resort, outcome: Outcome, has_regrown: Bool) -> Resort?
 }
 
 // The buds that it tries, where `cut` is what the pruning left and `grown` has the regrowth so far.
+// The stumps sprout again only once the new shoots have no room. What's stretched doesn't fan out.
 fn Resort.choices(
   self,
   cut: Cathedral,
@@ -310,10 +307,9 @@ fn Resort.choices(
   if self == :roomy { return on_shoots }
 
   on_stumps = lost.flat_map(stump => stump_buds(cut, rules, layouts, stump))
-  crowded = (on_shoots + on_stumps).map(bud => Bud { ..bud, least_room: -F64.infinity() })
-  if self == :crowded { return crowded }
-
-  crowded.map(bud => Bud { ..bud, layout: :usual, is_stretched: true })
+  (on_shoots + on_stumps).map(bud => {
+    Bud { ..bud, resort: self, layout: if self == :stretched { :usual } else { bud.layout } }
+  })
 }
 
 // Regrows a building that has just lost these pieces. First each stump sprouts, and then the new
