@@ -110,16 +110,12 @@ test "each arrow ends on what it names and crosses no words, and no callout is l
   expect check_callouts(each(1, 2, 3, 4, 17, 664, 106, 239, 413), rules.standard()) == 3
 }
 
-test "with edited rules, each callout points truly and none is left out" (
-  seed: Int,
-  first: Kind,
-  edits: books.Edits,
-) {
+test "callouts are right with edited rules" (seed: Int, first: Kind, edits: books.Edits) {
   set_time_limit(120s)
   _ = check_callouts(seed, books.edited(first, edits))
 }
 
-test "on a short street and a long one, each callout points truly and none is left out" {
+test "callouts are right on a short street and a long one" {
   set_time_limit(120s)
   _ = check_callouts(each(1, 2), rules.standard(), streets.gentle(each(1, 8, 20)))
 }
